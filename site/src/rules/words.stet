@@ -1,0 +1,24 @@
+// The built-in list of words. They're in capitals, and in alphabetical order.
+
+pub const shortest = 4
+pub const longest = 6
+
+const source: Str = embed "words.txt"
+pub const all: List<Text> = source.words().list().map(word => "{word}")
+
+pub fn is_listed(word: Str) -> Bool { all.has(word) }
+
+// The listed words that begin with these letters, in alphabetical order.
+pub fn starting_with(beginning: Str) -> [Text] {
+  rest = all[all.partition_point(word => word < beginning)..]
+  rest[..rest.partition_point(word => word.starts_with(beginning))]
+}
+
+pub fn can_begin(beginning: Str) -> Bool { not starting_with(beginning).is_empty() }
+
+// As many of the typed letters as some listed word begins with.
+pub fn known_part(typed: Str) -> Str {
+  var size = typed.size
+  while not can_begin(typed.first_bytes(size)) { size -= 1 }
+  typed.first_bytes(size)
+}
