@@ -31,13 +31,25 @@ pub fn Bolt.cost_of(self, word: Str) -> Int {
 
 pub fn Bolt.add(edit self, word: Str) {
   claim @words == old @words + [word]
+  claim @spent() == old @spent() + old @cost_of(word)
 
   @words.push(word)
-  @segments.extend(beginnings(word))
+  path = beginnings(word)
+  for done, beginning in path {
+    invariant every other: Text {
+      @segments.has(other) == ((old @segments).has(other) or path[..done].has(other))
+    }
+
+    invariant @segments.size
+      == old @segments.size + path[..done].count(it => not (old @segments).has(it))
+
+    @segments.add(beginning)
+  }
 }
 
 pub fn Bolt.remove(edit self, word: Str) {
   claim @words == (old @words).filter(other => other != word)
+  claim @spent() <= old @spent()
 
   // No other word loses any part of its path.
   claim every other in old @words {
@@ -54,6 +66,16 @@ pub fn Bolt.remove(edit self, word: Str) {
 // A word's beginnings, from its first letter to the whole of it.
 pub fn beginnings(word: Str) -> List<Text> {
   claim every beginning: Text { result.has(beginning) == is_beginning_of(beginning, word) }
+  claim every i in 0..result.size { result[i].size == i + 1 }
 
   List.filled_by(word.size, last => "{word[..last + 1]}")
+}
+
+// Some of a bolt's words never cost more than all of them.
+pub proof fn fewer_words_cost_no_more(few: Bolt, many: Bolt) {
+  require every word in few.words { many.words.has(word) }
+
+  claim few.spent() <= many.spent()
+
+  pigeonhole(few.segments.keys(), segment => segment, many.segments.keys())
 }

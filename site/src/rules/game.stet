@@ -1,0 +1,86 @@
+// A game is a storm, and the bolt that the player has grown in it.
+import ./bolt { Bolt }
+import ./path { Spot, spot_after }
+import ./storm { Storm }
+import ./words
+
+pub type Refusal = not_listed | already_there | too_costly
+
+pub type Game { pub readonly storm: Storm, pub readonly bolt: Bolt }
+  claim @bolt.spent() <= @storm.charge
+  claim every word in @bolt.words { words.is_listed(word) }
+
+pub fn Game.new(take storm: Storm) -> Game { Game { storm, bolt: Bolt() } }
+
+// Plays the words in turn, and passes over any that's refused.
+pub fn Game.after(storm: Storm, played: [Text]) -> Game {
+  var game = Game(storm)
+  for word in played { _ = game.play(word) }
+  game
+}
+
+pub fn Game.charge_left(self) -> Int {
+  claim result >= 0
+
+  @storm.charge - @bolt.spent()
+}
+
+// Why this word can't be played, if it can't.
+pub fn Game.refusal(self, word: Str) -> Refusal? {
+  if not words.is_listed(word) { return :not_listed }
+  if @bolt.words.has(word) { return :already_there }
+  if @bolt.cost_of(word) > @charge_left() { return :too_costly }
+  none
+}
+
+// Returns false if the word is refused.
+pub fn Game.play(edit self, word: Str) -> Bool {
+  claim result == (old @refusal(word) is none)
+  claim if result { @bolt.words == old @bolt.words + [word] } else { identical(self, old self) }
+  claim identical(@storm, old @storm)
+
+  if @refusal(word) is not none { return false }
+  @bolt.add(word)
+  true
+}
+
+pub fn Game.take_back(edit self, word: Str) {
+  // A rod that another word reaches is still reached.
+  claim every other in old @bolt.words { other == word or @reaches(spot_after(other)) }
+
+  @bolt.remove(word)
+}
+
+// A word reaches a rod by ending on its tip. Passing through isn't enough.
+pub fn Game.word_at(self, rod: Spot) -> Text? {
+  @bolt.words.first_where(word => spot_after(word) == rod)
+}
+
+pub fn Game.reaches(self, rod: Spot) -> Bool { @word_at(rod) is not none }
+
+pub fn Game.is_won(self) -> Bool {
+  claim result == (every rod in @storm.rods {
+    any word in @bolt.words { spot_after(word) == rod }
+  })
+
+  @storm.rods.all(rod => @reaches(rod))
+}
+
+// No player is ever set a storm that can't be won: playing its known words wins it.
+pub fn can_be_won(storm: Storm) -> Bool {
+  claim result
+
+  var game = Game(storm)
+  for done, word in storm.answer.words {
+    invariant identical(game.storm, storm)
+    invariant every played in game.bolt.words { storm.answer.words.has(played) }
+    invariant every i in 0..done { game.bolt.words.has(storm.answer.words[i]) }
+
+    var grown = copy game.bolt
+    grown.add(word)
+    proof bolt.fewer_words_cost_no_more(grown, storm.answer)
+    _ = game.play(word)
+  }
+
+  game.is_won()
+}

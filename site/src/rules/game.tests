@@ -1,0 +1,46 @@
+// These need S, ST, STO, STOR, STORM, STORK, STA, STAR, STAG, STOO and STOOL, which make 11.
+const known: List<Text> = ["STAG", "STAR", "STORM", "STORK", "STOOL"]
+
+fn sample(spare: u8) -> Storm {
+  Storm.around(known, spare) else panic("these are five listed words")
+}
+
+expect sample(0).rods.map(rod => (rod.column, rod.row))
+  == [(-7, 4), (-6, 4), (-1, 5), (2, 5), (4, 5)]
+
+expect sample(0).charge == 11 and sample(3).charge == 14
+expect Storm.around(known[..4], 0) is none
+expect Storm.around(["STAG", "STAR", "STORM", "STORK", "STOOZ"], 0) is none
+
+test "the last rod wins, even with the last of the charge" {
+  var game = Game.after(sample(0), known[..4])
+  expect not game.is_won() and game.charge_left() == 2
+  expect game.play("STOOL")
+  expect game.is_won() and game.charge_left() == 0
+}
+
+test "a word is refused if it's unlisted, a repeat, or one letter too costly" {
+  game = Game.after(sample(0), known[..4])
+  expect game.refusal("STOOZ") == :not_listed and game.refusal("") == :not_listed
+  expect game.refusal("STORM") == :already_there
+  expect game.refusal("STEAM") == :too_costly
+  expect game.refusal("STEM") is none
+}
+
+test "taking a word back refunds only its own letters" {
+  var game = Game.after(sample(0), known)
+  game.take_back("STORM")
+  expect game.charge_left() == 1 and not game.is_won()
+  expect game.word_at(Spot { column: 2, row: 5 }) == "STORK"
+  game.take_back("STORM")
+  expect game.charge_left() == 1
+}
+
+test "a word that passes through a rod's tip doesn't reach it" {
+  expect not Game.after(sample(0), ["STORMY"]).reaches(Spot { column: -1, row: 5 })
+}
+
+test "replaying leaves out whatever breaks the rules" {
+  game = Game.after(sample(0), ["STORM", "STORM", "ÉCLAIR", "", "BREEZE", "CLOUD"])
+  expect game.bolt.words == ["STORM", "BREEZE"]
+}
