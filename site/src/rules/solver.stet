@@ -1,0 +1,64 @@
+// Finds the cheapest words that reach some rods. A storm doesn't have to trust this search, since
+// its rods are put wherever the words end.
+import ./path { Spot, spot_after }
+import ./words
+
+// The listed words that end on each spot, in alphabetical order.
+const words_by_spot: Map<Spot, List<Text>> = words.all.group_by(word => spot_after(word))
+
+pub fn words_ending_at(spot: Spot) -> [Text] { words_by_spot.get(spot) else [] }
+
+// A word that ends on a rod. A set of rods is an Int with a bit for each, and this has one bit.
+data Candidate { word: Text, rods: Int }
+
+data Plan { cost: Int = 0, words: List<Text> = [] }
+
+// The cheapest plan for each set of rods that can be reached.
+type Plans = Map<Int, Plan>
+
+// Returns a word for each rod, in the rods' order, or none if some rod can't be reached.
+pub fn cheapest_words(rods: [Spot]) -> List<Text>? {
+  var candidates = List<Candidate>()
+  for i, rod in rods {
+    for word in words_ending_at(rod) { candidates.push(Candidate { word, rods: 1 << i }) }
+  }
+
+  candidates.sort_by(candidate => candidate.word[..])
+  plans = plans_below(candidates, 0)
+  best = try plans.get((1 << rods.size) - 1)
+  rods.filter_map(rod => best.words.first_where(word => spot_after(word) == rod))
+}
+
+// The candidates are in alphabetical order, and share their first `depth` letters, which the
+// caller pays for.
+fn plans_below(candidates: [Candidate], depth: Int) -> Plans {
+  var plans: Plans = Map(), rest = candidates
+  plans[0] = Plan {}
+  while rest.first() is some(first) {
+    if first.word.size == depth {
+      plans[first.rods] = Plan { words: [first.word] }
+      rest = rest[1..]
+    } else {
+      count = rest.partition_point(other => other.word[depth] == first.word[depth])
+      plans = with_branch(plans, plans_below(rest[..count], depth + 1))
+      rest = rest[count..]
+    }
+  }
+
+  plans
+}
+
+// Improves on the plans wherever it's worth paying one more letter to enter a branch.
+fn with_branch(plans: Plans, branch: Plans) -> Plans {
+  var best = plans
+  for rods, plan in plans {
+    for more_rods, more in branch {
+      if rods & more_rods != 0 { continue }
+      cost = plan.cost + 1 + more.cost
+      if best.get(rods | more_rods) is some(known) and known.cost <= cost { continue }
+      best[rods | more_rods] = Plan { cost, words: plan.words + more.words }
+    }
+  }
+
+  best
+}

@@ -1,0 +1,29 @@
+import ./bolt { Bolt }
+
+expect words_ending_at(Spot { column: 2, row: 5 }).has("STORK")
+expect cheapest_words([Spot { column: 0, row: 5 }, Spot { column: 40, row: 5 }]) is none
+
+test "one word may end on the way to another" {
+  found = cheapest_words([spot_after("STORM"), spot_after("STORMY")]) else []
+  expect Bolt.of(found).spent() == 6
+}
+
+// Tries every choice of a word for each rod. It gives up on a choice only once that costs `limit`.
+fn plain_least(rods: [Spot], chosen: Bolt, limit: Int) -> Int {
+  rod = rods.first() else return chosen.spent()
+  var least = limit
+  for word in words_ending_at(rod) {
+    if chosen.spent() + chosen.cost_of(word) >= least { continue }
+    least = plain_least(rods[1..], Bolt.of(chosen.words + [word]), least)
+  }
+
+  least
+}
+
+test "the search finds the least that trying every choice does" {
+  shift = each(0..6)
+  rods = List.filled_by(5, i => Spot { column: i * 3 - 9 + shift, row: 4 + (i * i + shift) % 3 })
+  found = cheapest_words(rods) else []
+  expect found.map(word => spot_after(word)) == rods
+  expect Bolt.of(found).spent() == plain_least(rods, Bolt(), 31)
+}
