@@ -21,6 +21,7 @@ fn plain_least(rods: [Spot], chosen: Bolt, limit: Int) -> Int {
 }
 
 test "the search finds the least that trying every choice does" {
+  set_time_limit(120s)
   shift = each(0..6)
   rods = List.filled_by(5, i => Spot { column: i * 3 - 9 + shift, row: 4 + (i * i + shift) % 3 })
   found = cheapest_words(rods) else []

@@ -1,0 +1,55 @@
+// The numbered storms. A number always gives the same storm, so it can be saved or shared.
+import random
+import ./path { Spot }
+import ./solver
+import ./storm { Storm, rod_count }
+import ./words
+
+pub const storm_count = 100
+pub type StormNumber = Int where 1 <= it <= storm_count
+
+// Rods stand at least this many columns apart, to leave room for their towers.
+const rod_gap = 3
+const farthest_column = 9
+
+// The first storm teaches the game, so its words are chosen by hand.
+const first_words: List<Text> = ["STARE", "STOW", "STORM", "STORK", "STICKY"]
+
+// How much more charge a storm gives than its cheapest bolt needs.
+table spare_charge(number: StormNumber) -> u8 {
+  1..=5   => 5
+  6..=20  => 4
+  21..=60 => 3
+  else    => 2
+}
+
+pub fn storm_numbered(number: StormNumber) -> Storm {
+  var dice = random.new(number)
+  loop {
+    known = if number == 1 {
+      first_words
+    } else {
+      solver.cheapest_words(scatter_rods(edit dice)) else continue
+    }
+
+    if Storm.around(known, spare_charge(number)) is some(made) and is_worth_playing(made) {
+      return made
+    }
+  }
+}
+
+fn scatter_rods(edit dice: random.Rng) -> List<Spot> {
+  leeway = 2 * farthest_column - (rod_count - 1) * rod_gap
+  shifts = List.filled_by(rod_count, _ => dice.between(0, leeway)).sorted()
+  List.filled_by(rod_count, i => Spot {
+    column: i * rod_gap + shifts[i] - farthest_column,
+    row: dice.between(words.shortest, words.longest),
+  })
+}
+
+fn is_worth_playing(made: Storm) -> Bool {
+  has_one_trunk = made.answer.segments.count(segment => segment.size == 1) == 1
+  has_every_height = Set.of(made.rods.map(rod => rod.row)).size == 3
+  needs_sharing = made.charge <= made.rods.sum(rod => rod.row) - 4
+  has_one_trunk and has_every_height and needs_sharing
+}
