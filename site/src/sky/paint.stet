@@ -35,3 +35,12 @@ pub fn glow(pen: Pen, center: Point, radius: F64, rgb: Str, strength: F64) {
   pen.fill_style = light
   pen.fill_rect(center.x - radius, center.y - radius, 2.0 * radius, 2.0 * radius)
 }
+
+pub fn write(pen: Pen, text: Str, center: Point, size: F64, color: Str) {
+  pen.font = "600 {size}px system-ui, sans-serif"
+  pen.text_align = :center
+  pen.fill_style = color
+
+  // A capital is about 0.72 of the font's size high.
+  pen.fill_text(text, center.x, center.y + size * 0.36)
+}

@@ -1,5 +1,7 @@
 // The canvas, and the loop that paints it.
 import browser
+import ../play
+import ./land
 import ./layout { Layout }
 import ./paint { Pen }
 import ./weather
@@ -20,6 +22,7 @@ fn animate(canvas: HTMLCanvasElement) {
     weather.draw_rain(pen, layout, seconds)
     weather.draw_clouds(pen, layout, clouds, seconds)
     weather.light_clouds(pen, layout, 0.6)
+    land.draw_land(pen, layout, play.rods, seconds)
   }
 }
 
