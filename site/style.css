@@ -45,3 +45,29 @@ h1 {
   font-weight: 400;
   text-shadow: 0 0 1.2rem #8f86ff;
 }
+
+.panel {
+  display: flex;
+  flex-direction: column;
+  gap: 0.75rem;
+  padding: 1rem;
+  overflow-y: auto;
+  border-left: 1px solid var(--raised);
+  background: var(--panel);
+}
+
+/* It has room for two lines, so that the keys stay still as it changes. */
+.message {
+  display: grid;
+  flex: none;
+  place-content: center;
+  height: 2.6rem;
+  margin: auto 0 0;
+  font-size: 0.88rem;
+  line-height: 1.3;
+  text-align: center;
+  text-wrap: balance;
+}
+
+.message.good { color: var(--gold) }
+.message.bad { color: var(--alarm) }

@@ -1,10 +1,16 @@
+import ./panel/keyboard { Keyboard, hear_key }
+import ./play
 import ./sky/scene { Sky }
 
 view Page() {
-  <main class="game dark">
+  <main class="game dark" on.keydown={hear_key(event)}>
     <div class="stage">
       <Sky/>
       <header><h1>"Forked Word Lightning"</h1></header>
+    </div>
+    <div class="panel">
+      <p class="message {play.message.tone.name}" role="status">{play.message.text}</p>
+      <Keyboard/>
     </div>
   </main>
 }

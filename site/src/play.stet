@@ -1,7 +1,49 @@
 // The game that's being played, and all that the player can do to it.
+import ./rules/advice { Advice }
 import ./rules/game { Game }
 import ./rules/rods { rods_of }
 import ./rules/season { storm_numbered }
 
+// This is more than any word has, so that a longer word isn't quietly cut down to a listed one.
+const most_letters = 10
+
 pub var game = Game(storm_numbered(1))
 pub live rods = rods_of(@game)
+
+// The field keeps its letters in the case that they were typed in, so that its caret stays put.
+pub var field = ""
+pub live typed = @field.upper_ascii()
+
+// The answer to the latest move, which shows until the player types again.
+var reply: Advice? = none
+
+pub live message = if @reply is some(reply) {
+  reply
+} else if @typed.is_empty() {
+  Advice { text: "Type a word that ends on the tip of a rod." }
+} else {
+  advice.on_typing(@game, @typed)
+}
+
+pub fn is_letter(byte: u8) -> Bool { byte is 'a'..='z' | 'A'..='Z' }
+
+pub fn retype(text: Str) {
+  @field = text.bytes.filter(byte => is_letter(byte)).utf8_lossy().first_bytes(most_letters)
+  @reply = none
+}
+
+pub fn type_letter(letter: Str) { retype("{@field}{letter}") }
+
+pub fn erase_letter() { retype(copy @field.first_bytes(max(@field.size - 1, 0))) }
+
+pub fn submit() {
+  word = copy @typed
+  if word.is_empty() { return }
+  receipt = advice.on_played(@game, word)
+  if @game.play(word) {
+    @field = ""
+    @reply = receipt
+  } else {
+    @reply = advice.on_refused(@game, word)
+  }
+}

@@ -1,0 +1,21 @@
+// What the page tests do and read, in a player's terms.
+import test_tabs { BrowserTab, css, open_tab }
+
+pub fn open_game(address: Str = "/") -> BrowserTab {
+  tab = open_tab(address)
+  tab.set_frame_rate(4)
+  tab
+}
+
+pub fn press_keys(tab: BrowserTab, letters: Str) {
+  for letter in letters.chars { tab.press("{letter}") }
+}
+
+pub fn play_words(tab: BrowserTab, words: Str) {
+  for word in words.words() {
+    tab.type("Your word", word)
+    tab.press("enter")
+  }
+}
+
+pub fn message(tab: BrowserTab) -> Text { tab.texts(css(".message")).join("") }

@@ -1,0 +1,65 @@
+// What the page says about the letters that have been typed.
+import ./game { Game }
+import ./path { spot_after }
+import ./rods { rods_of }
+import ./words
+
+pub type Tone = plain | good | bad
+pub data Advice { text: Text, tone: Tone = :plain }
+
+pub fn on_typing(game: Game, typed: Str) -> Advice {
+  match game.refusal(typed) {
+    none => on_playable(game, typed)
+    some(:not_listed) => on_unfinished(game, typed)
+    some(:already_there) => Advice { text: "{typed} is already in the bolt." }
+    some(:too_costly) => Advice {
+      text: "{typed} needs {game.bolt.cost_of(typed)} charge, and you have {game.charge_left()}.",
+      tone: :bad,
+    }
+  }
+}
+
+pub fn on_refused(game: Game, typed: Str) -> Advice {
+  if words.is_listed(typed) { return Advice { ..on_typing(game, typed), tone: :bad } }
+  Advice { text: "{typed} isn't in the list, whose words have 4 to 6 letters.", tone: :bad }
+}
+
+// `game` is as it was before the word was played.
+pub fn on_played(game: Game, word: Str) -> Advice {
+  Advice { text: "Added {word} for {game.bolt.cost_of(word)} charge." }
+}
+
+fn on_playable(game: Game, word: Str) -> Advice {
+  cost = game.bolt.cost_of(word)
+  rod = rods_of(game).first_where(it => it.spot == spot_after(word)) else return Advice {
+    text: "{word} ends on no rod. {prospects(game, word) else "It would cost {cost} charge."}",
+  }
+
+  if rod.word is some(other) {
+    return Advice { text: "{word} ends on the {rod.tower.title}, as {other} does already." }
+  }
+
+  Advice {
+    text: "{word} reaches the {rod.tower.title} for {cost} charge. Press Enter.",
+    tone: :good,
+  }
+}
+
+fn on_unfinished(game: Game, typed: Str) -> Advice {
+  if not words.can_begin(typed) {
+    return Advice { text: "No word in the list begins with {typed}.", tone: :bad }
+  }
+
+  Advice { text: prospects(game, typed) else "No word from {typed} reaches a rod that you need." }
+}
+
+fn prospects(game: Game, typed: Str) -> Text? {
+  titles = rods_of(game).filter(rod => rod.is_open_to(typed)).map(rod => rod.tower.title)
+  last = try titles.last()
+  others = titles[..titles.size - 1].join(", ")
+  match titles.size {
+    1 => "{typed} can lead to the {last}."
+    5 => "{typed} can lead to any of the five rods."
+    else => "{typed} can lead to the {others} or {last}."
+  }
+}
