@@ -1,4 +1,6 @@
 import ./panel/keyboard { Keyboard, hear_key }
+import ./panel/meter { Meter }
+import ./panel/rod_list { RodList }
 import ./play
 import ./sky/scene { Sky }
 
@@ -9,6 +11,8 @@ view Page() {
       <header><h1>"Forked Word Lightning"</h1></header>
     </div>
     <div class="panel">
+      <Meter/>
+      <RodList/>
       <p class="message {play.message.tone.name}" role="status">{play.message.text}</p>
       <Keyboard/>
     </div>

@@ -47,3 +47,9 @@ pub fn submit() {
     @reply = advice.on_refused(@game, word)
   }
 }
+
+pub fn take_back(word: Str) {
+  refund = @game.bolt.refund_for(word)
+  @reply = Advice { text: "Removed {word}, and got {refund} charge back." }
+  @game.take_back(word)
+}

@@ -19,3 +19,9 @@ pub fn play_words(tab: BrowserTab, words: Str) {
 }
 
 pub fn message(tab: BrowserTab) -> Text { tab.texts(css(".message")).join("") }
+
+pub fn charge(tab: BrowserTab) -> Text { tab.texts(css(".meter p")).join("") }
+
+pub fn words_played(tab: BrowserTab) -> List<Text> {
+  tab.texts(css("button.tiles")).map(tiles => tiles.replace(" ", ""))
+}

@@ -40,6 +40,6 @@ input::placeholder { font-size: 1rem; font-weight: 400; letter-spacing: 0; text-
 .key small { color: var(--bend-right); font-size: 0.72rem; font-weight: 600 }
 .key.left small { color: var(--bend-left) }
 .key.paid { border-color: var(--spark); background: #3d3785; box-shadow: 0 0 0.6rem #8f86ff88 }
-.key.dead { opacity: 0.3 }
+.key.dead { border-color: transparent; background: none; opacity: 0.5 }
 .key.broad { flex: 1; font-size: 0.8rem }
 .key.ready { border-color: var(--gold); background: var(--gold); color: var(--night) }

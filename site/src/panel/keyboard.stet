@@ -1,7 +1,7 @@
 // The field for a word, and the keyboard that shows how each letter bends the bolt.
 import icons { Icon }
 import ../play
-import ../rules/path { bend }
+import ../rules/path { bend, with_arrow }
 import ../rules/words
 
 const rows: List<Text> = ["QWERTYUIOP", "ASDFGHJKL", "ZXCVBNM"]
@@ -79,8 +79,6 @@ view Key(letter: u8) {
     on.click={play.type_letter(@name)}
   >
     <b>{@name}</b>
-    <small>
-      if @goes_left { "←{@amount}" } else { "{@amount}→" }
-    </small>
+    <small>{with_arrow(bend(letter))}</small>
   </button>
 }

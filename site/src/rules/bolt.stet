@@ -29,6 +29,13 @@ pub fn Bolt.cost_of(self, word: Str) -> Int {
   beginnings(word).count(beginning => not @segments.has(beginning))
 }
 
+// What removing one of the bolt's words would give back.
+pub fn Bolt.refund_for(self, word: Str) -> Int {
+  var rest = copy self
+  rest.remove(word)
+  @spent() - rest.spent()
+}
+
 pub fn Bolt.add(edit self, word: Str) {
   claim @words == old @words + [word]
   claim @spent() == old @spent() + old @cost_of(word)

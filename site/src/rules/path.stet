@@ -23,6 +23,11 @@ pub fn spot_after(letters: Str) -> Spot {
   Spot { column: letters.bytes.sum(letter => bend(letter)), row: letters.size }
 }
 
+// A number of columns as the page writes it, such as "←3" or "2→".
+pub fn with_arrow(columns: Int) -> Text {
+  if columns < 0 { "←{-columns}" } else if columns > 0 { "{columns}→" } else { "↓" }
+}
+
 // A letter moves the bolt by the amount on its key, whatever came before it.
 pub proof fn a_letter_moves_by_its_bend(before: Str, after: Str, letter: u8) {
   require after.bytes == before.bytes + [letter]

@@ -1,6 +1,6 @@
 // The rods as the player knows them: each is on a tower, and may have a word on it.
 import ./game { Game }
-import ./path { Spot }
+import ./path { Spot, spot_after }
 import ./solver
 
 // From left to right.
@@ -24,4 +24,17 @@ pub fn rods_of(game: Game) -> List<Rod> {
 // Whether this rod is still needed, and a listed word that begins with these letters ends on it.
 pub fn Rod.is_open_to(self, typed: Str) -> Bool {
   @word is none and solver.words_ending_at(@spot).any(word => word.starts_with(typed))
+}
+
+// The words that no rod needs: those that end in the air, or where an earlier word does.
+pub fn stray_words(game: Game) -> List<Text> {
+  rods = rods_of(game)
+  game.bolt.words.filter(word => not rods.any(rod => rod.word == word))
+}
+
+// How far the rod is from the end of these letters, or none if they've gone too low for it.
+pub fn Rod.offset_from(self, typed: Str) -> Spot? {
+  tip = spot_after(typed)
+  if tip.row >= @spot.row and tip != @spot { return none }
+  Spot { column: @spot.column - tip.column, row: @spot.row - tip.row }
 }

@@ -1,0 +1,20 @@
+// The charge, as a row of cells that empties from the right.
+import ../play
+import ../rules/words
+
+pub view Meter() {
+  live left = play.game.charge_left()
+  live wanted = play.game.bolt.cost_of(words.known_part(play.typed))
+
+  <div class="meter" class.short={@wanted > @left}>
+    <p>
+      <span><strong>{@left}</strong>" charge left"</span>
+      <small>"{play.game.bolt.spent()} of {play.game.storm.charge} spent"</small>
+    </p>
+    <div class="cells" aria-hidden="true">
+      for cell in 0..play.game.storm.charge {
+        <i class.full={cell < @left - @wanted} class.wanted={@left - @wanted <= cell < @left}></i>
+      }
+    </div>
+  </div>
+}

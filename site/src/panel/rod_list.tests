@@ -1,0 +1,53 @@
+import test_tabs { css }
+import ../player { charge, message, open_game, play_words, press_keys, words_played }
+
+with test_tabs
+
+test "each rod says how far it is from the end of what's typed" {
+  tab = open_game()
+  expect tab.texts(css(".aim")) == ["←7 in 5", "←4 in 4", "←1 in 5", "2→ in 5", "7→ in 6"]
+  press_keys(tab, "sto")
+  expect tab.texts(css(".aim")) == ["←7 in 2", "←4 in 1", "←1 in 2", "2→ in 2", "7→ in 3"]
+  expect tab.texts(css(".open .tower")) == ["Windmill", "Steeple", "Castle"]
+  press_keys(tab, "rm")
+  expect tab.texts(css(".aim")).filter(aim => aim != "") == ["on the tip", "8→ in 1"]
+}
+
+test "a shared trunk is paid for once, and stays until its last word goes" {
+  tab = open_game()
+  play_words(tab, "storm stork")
+  expect charge(tab) == "13 charge left 6 of 19 spent"
+  expect tab.texts(css(".remove")) == ["+1", "+1"] and tab.texts(css(".own")) == ["M", "K"]
+  tab.click("Remove STORM")
+  expect message(tab) == "Removed STORM, and got 1 charge back."
+  expect charge(tab) == "14 charge left 5 of 19 spent"
+  expect tab.texts(css(".struck .tower")) == ["Castle"] and tab.texts(css(".remove")) == ["+5"]
+  tab.click("Remove STORK")
+  expect charge(tab) == "19 charge left 0 of 19 spent"
+}
+
+test "the meter shows what a word would cost, and one that costs too much is refused" {
+  tab = open_game()
+  play_words(tab, "storm")
+  press_keys(tab, "star")
+  expect tab.count(css(".cells .full")) == 12 and tab.count(css(".cells .wanted")) == 2
+  play_words(tab, "breeze cloudy rain")
+  expect message(tab) == "RAIN needs 4 charge, and you have 2."
+  expect charge(tab) == "2 charge left 17 of 19 spent"
+}
+
+test "a double click removes one word, though another takes its place" {
+  tab = open_game()
+  play_words(tab, "stare start star")
+  expect tab.texts(css(".stray .remove")) == ["+1", "+0"]
+  tab.double_click("Remove STARE")
+  expect words_played(tab) == ["START", "STAR"]
+}
+
+test "a played word can be retyped, to fork from it" {
+  tab = open_game()
+  play_words(tab, "storm")
+  tab.click("Retype STORM")
+  for key in ["backspace", "k", "enter"] { tab.press(key) }
+  expect words_played(tab) == ["STORM", "STORK"]
+}
