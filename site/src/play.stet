@@ -3,6 +3,7 @@ import ./rules/advice { Advice }
 import ./rules/game { Game }
 import ./rules/rods { rods_of }
 import ./rules/season { storm_numbered }
+import ./rules/words
 
 // This is more than any word has, so that a longer word isn't quietly cut down to a listed one.
 const most_letters = 10
@@ -13,6 +14,9 @@ pub live rods = rods_of(@game)
 // The field keeps its letters in the case that they were typed in, so that its caret stays put.
 pub var field = ""
 pub live typed = @field.upper_ascii()
+
+// The bolt follows the typing only as far as some listed word does.
+pub live leader: Text = words.known_part(@typed)
 
 // The answer to the latest move, which shows until the player types again.
 var reply: Advice? = none

@@ -1,10 +1,9 @@
 // The charge, as a row of cells that empties from the right.
 import ../play
-import ../rules/words
 
 pub view Meter() {
   live left = play.game.charge_left()
-  live wanted = play.game.bolt.cost_of(words.known_part(play.typed))
+  live wanted = play.game.bolt.cost_of(play.leader)
 
   <div class="meter" class.short={@wanted > @left}>
     <p>

@@ -30,3 +30,5 @@ pub fn Layout.point(self, spot: Spot) -> Point {
 }
 
 pub fn Layout.origin(self) -> Point { @point(Spot { column: 0, row: 0 }) }
+
+pub fn Layout.badge_radius(self) -> F64 { max(12.0 * @scale(), 8.0) }

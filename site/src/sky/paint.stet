@@ -5,6 +5,8 @@ import ./layout { Point }
 
 pub type Pen = CanvasRenderingContext2D
 
+pub const gold = "255 206 120"
+
 // Adds a line through the points to the pen's path.
 pub fn trace_line(pen: Pen, points: [Point]) {
   for i, point in points {

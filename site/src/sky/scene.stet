@@ -1,28 +1,37 @@
 // The canvas, and the loop that paints it.
 import browser
 import ../play
-import ./land
 import ./layout { Layout }
+import ./motion { Motion }
 import ./paint { Pen }
+import ./picture { Picture }
 import ./weather
 
 pub view Sky() {
-  <canvas role="img" aria-label="A storm at night" on.mount={await animate(element)}></canvas>
+  live reached = play.rods.count(rod => rod.word is not none)
+
+  <canvas
+    role="img"
+    aria-label="A storm, whose bolt reaches {@reached} of five rods"
+    on.mount={await animate(element)}
+  ></canvas>
 }
 
 fn animate(canvas: HTMLCanvasElement) {
   pen = canvas.get_context("2d") else return
   clouds = weather.gather_clouds()
+  var motion = Motion(), last_frame = await Window.next_frame()
   loop {
-    seconds = (await Window.next_frame()) / 1000.0
-    layout = Layout { width: F64(canvas.client_width), height: F64(canvas.client_height) }
-    if layout.width == 0.0 or layout.height == 0.0 { continue }
+    now = await Window.next_frame()
+    motion.advance(play.game, play.leader, min(now - last_frame, 250.0) / 1000.0)
+    last_frame = now
+
+    (width, height) = (F64(canvas.client_width), F64(canvas.client_height))
+    if width == 0.0 or height == 0.0 { continue }
+    layout = Layout { width, height, reach: motion.reach }
     fit_pixels(pen, layout)
-    weather.draw_sky(pen, layout)
-    weather.draw_rain(pen, layout, seconds)
-    weather.draw_clouds(pen, layout, clouds, seconds)
-    weather.light_clouds(pen, layout, 0.6)
-    land.draw_land(pen, layout, play.rods, seconds)
+    seconds = now / 1000.0
+    Picture { layout, game: play.game, leader: play.leader, motion, clouds, seconds }.draw(pen)
   }
 }
 

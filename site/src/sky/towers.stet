@@ -3,10 +3,9 @@
 import browser
 import vectors { vec2 }
 import ../rules/rods { Tower }
-import ./paint { Pen }
+import ./paint { Pen, gold }
 
 pub const silhouette = "#07081a"
-const lamplight = "255 206 120"
 
 fn outline(tower: Tower, foot: F64) -> Text {
   match tower {
@@ -35,9 +34,7 @@ fn arch(x: F64, y: F64) -> Text { "M{x - 3.0} {y}a3 3 0 0 1 6 0v8h-6Z" }
 
 // The pen has been moved and scaled to suit the paths.
 pub fn draw_tower(pen: Pen, tower: Tower, foot: F64, is_lit: Bool, seconds: F64) {
-  if is_lit {
-    paint.glow(pen, vec2(0.0, foot * 0.6), 110.0, lamplight, 0.4)
-  }
+  if is_lit { paint.glow(pen, vec2(0.0, foot * 0.6), 110.0, gold, 0.4) }
 
   if is_lit and tower == :lighthouse { draw_beam(pen, seconds) }
   pen.begin_path()
@@ -47,7 +44,7 @@ pub fn draw_tower(pen: Pen, tower: Tower, foot: F64, is_lit: Bool, seconds: F64)
   pen.fill_style = silhouette
   pen.fill(Path2D(outline(tower, foot)))
   if tower == :mast { draw_lattice(pen, foot) }
-  pen.fill_style = if is_lit { "rgb({lamplight})" } else { "#262a52" }
+  pen.fill_style = if is_lit { "rgb({gold})" } else { "#262a52" }
   pen.fill(Path2D(windows(tower, foot)))
   if tower == :windmill {
     draw_sails(pen, 0.7 + (if is_lit { seconds * 0.8 } else { 0.0 }))
@@ -57,8 +54,8 @@ pub fn draw_tower(pen: Pen, tower: Tower, foot: F64, is_lit: Bool, seconds: F64)
 fn draw_beam(pen: Pen, seconds: F64) {
   length = 260.0 * (seconds * 0.6 + 2.6).cos()
   beam = pen.create_linear_gradient(0, 0, length, 0)
-  beam.add_color_stop(0, "rgb({lamplight} / 0.55)")
-  beam.add_color_stop(1, "rgb({lamplight} / 0)")
+  beam.add_color_stop(0, "rgb({gold} / 0.55)")
+  beam.add_color_stop(1, "rgb({gold} / 0)")
   pen.fill_style = beam
   pen.fill(Path2D("M0 36L{length} 14V66L0 44Z"))
 }

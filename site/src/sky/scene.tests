@@ -1,0 +1,59 @@
+// The canvas is 880 by 800 here, so a spot is at x = 440 + 40 * column and y = 136 + 80 * row.
+import test_tabs { BrowserTab, css, wait }
+import ../player { open_game, play_words, press_keys }
+
+with test_tabs
+
+// Which badge is drawn at a spot, going by its color just above the letter.
+fn badge_at(tab: BrowserTab, column: Int, row: Int) -> Text {
+  color = tab.color_at(css("canvas"), F64(440 + 40 * column), F64(136 + 80 * row - 9))
+  match (color.r, color.g, color.b) {
+    (0x21, 0x1c, 0x58) => "paid"
+    (0x2a, 0x21, 0x40) => "typed"
+    (0xff, 0xd3, 0x7a) => "on a rod"
+    else => "none"
+  }
+}
+
+// Whether a white-hot line crosses an upright one.
+fn bolt_crosses(tab: BrowserTab, x: F64, top: Int, bottom: Int) -> Bool {
+  for y in top..bottom {
+    if tab.color_at(css("canvas"), x, F64(y)).g > 240 { return true }
+  }
+
+  false
+}
+
+test "the page paints a night sky" {
+  tab = open_game()
+  wait(1s)
+  sky = tab.color_at(css("canvas"), 60.0, 400.0)
+  expect sky.a == 255 and sky.r < sky.b < 120
+}
+
+test "a tower stands under each rod" {
+  tab = open_game()
+  wait(1s)
+
+  // The lighthouse's rod is at (160, 536), and its gallery is 50 pixels lower.
+  expect tab.color_at(css("canvas"), 160.0, 588.0).b < 30
+  expect tab.color_at(css("canvas"), 120.0, 588.0).b > 60
+}
+
+test "the bolt is drawn where its letters bend it, and keeps its trunk when a word goes" {
+  tab = open_game()
+  play_words(tab, "storm stork")
+  press_keys(tab, "sta")
+  wait(2s)
+  expect [badge_at(tab, -1, 1), badge_at(tab, -2, 2), badge_at(tab, -4, 3)].all(it => it == "typed")
+  expect badge_at(tab, 0, 3) == "paid" and badge_at(tab, -2, 4) == "paid"
+  expect badge_at(tab, -1, 5) == "on a rod" and badge_at(tab, 2, 5) == "on a rod"
+  expect bolt_crosses(tab, 460.0, 470, 535)
+
+  tab.click("Remove STORK")
+  tab.type("Your word", "")
+  wait(1s)
+  expect badge_at(tab, 2, 5) == "none" and not bolt_crosses(tab, 460.0, 470, 535)
+  expect badge_at(tab, -4, 3) == "none"
+  expect badge_at(tab, -2, 4) == "paid" and bolt_crosses(tab, 400.0, 310, 365)
+}
