@@ -28,6 +28,7 @@ body { background: var(--night) }
 
 .stage { position: relative }
 .stage canvas { position: absolute; inset: 0; width: 100%; height: 100% }
+.stage canvas.pointing { cursor: pointer }
 
 .stage header {
   position: absolute;

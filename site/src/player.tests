@@ -25,3 +25,9 @@ pub fn charge(tab: BrowserTab) -> Text { tab.texts(css(".meter p")).join("") }
 pub fn words_played(tab: BrowserTab) -> List<Text> {
   tab.texts(css("button.tiles")).map(tiles => tiles.replace(" ", ""))
 }
+
+pub fn click_sky(tab: BrowserTab, x: F64, y: F64) {
+  tab.point_at(css("canvas"), x, y)
+  tab.pointer_down()
+  tab.pointer_up()
+}

@@ -1,5 +1,5 @@
 import test_tabs { css }
-import ../player { message, open_game, play_words, press_keys }
+import ../player { click_sky, message, open_game, play_words, press_keys }
 
 with test_tabs
 
@@ -28,7 +28,7 @@ test "a word can be typed on both keyboards at once, and mended on the way" {
 test "keys work after a click on the sky, but a shortcut types nothing" {
   tab = open_game()
   for key in ["ctrl+c", "backspace", "s", "t", "o", "w", "x", "backspace", "enter"] {
-    tab.click(css("canvas"))
+    click_sky(tab, 800.0, 300.0)
     tab.press(key)
   }
 

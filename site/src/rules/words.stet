@@ -3,6 +3,7 @@
 pub const shortest = 4
 pub const longest = 6
 
+const alphabet = "ABCDEFGHIJKLMNOPQRSTUVWXYZ"
 const source: Str = embed "words.txt"
 pub const all: List<Text> = source.words().list().map(word => "{word}")
 
@@ -15,6 +16,11 @@ pub fn starting_with(beginning: Str) -> [Text] {
 }
 
 pub fn can_begin(beginning: Str) -> Bool { not starting_with(beginning).is_empty() }
+
+// Each way of adding one letter that still begins a listed word.
+pub fn next_steps(beginning: Str) -> List<Text> {
+  alphabet.bytes.map(letter => "{beginning}{Char(letter)}").filter(step => can_begin(step))
+}
 
 // As many of the typed letters as some listed word begins with.
 pub fn known_part(typed: Str) -> Str {

@@ -5,6 +5,8 @@ expect starting_with("STOR") == ["STORE", "STORK", "STORM", "STORMY", "STORY"]
 expect starting_with("").size == all.size
 expect starting_with("ZZ").is_empty()
 
+expect next_steps("STOR") == ["STORE", "STORK", "STORM", "STORY"]
+
 expect known_part("STOXM") == "STO"
 expect known_part("STORM") == "STORM"
 expect known_part("É") == ""

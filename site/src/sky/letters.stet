@@ -1,10 +1,11 @@
 // The letters that are written on the bolt.
 import browser
-import ../rules/path { spot_after }
+import ../rules/path { bend, spot_after }
 import ../rules/rods { Rod }
 import ./layout { Layout, Point }
 import ./motion { Motion }
 import ./paint { Pen }
+import ./targets { Target }
 
 pub table Look | fill: Str | edge: Str | ink: Str {
   paid         | "#211c58" | "#b9b0ff" | "#ffffff"
@@ -13,12 +14,12 @@ pub table Look | fill: Str | edge: Str | ink: Str {
 }
 
 // Branches may cross at a spot, and then share one badge there.
-pub fn draw_letters(pen: Pen, layout: Layout, motion: Motion, rods: [Rod], leader: Str) {
+pub fn draw_letters(pen: Pen, layout: Layout, motion: Motion, rods: [Rod], typed: Str) {
   grown = motion.growth.filter((_, share) => share == 1.0).keys()
   for spot, segments in grown.group_by(segment => spot_after(segment)) {
     look: Look = if rods.any(rod => rod.spot == spot and rod.word is not none) {
       :on_rod
-    } else if segments.any(segment => leader.starts_with(segment)) {
+    } else if segments.any(segment => typed.starts_with(segment)) {
       :typed
     } else {
       :paid
@@ -38,4 +39,15 @@ fn draw_badge(pen: Pen, layout: Layout, text: Str, center: Point, look: Look) {
   pen.fill()
   paint.stroke(pen, look.edge, 1.3)
   paint.write(pen, text, center, radius * 1.15, look.ink)
+}
+
+// Each has a dark backing, so that it can be read where the bolt passes behind it.
+pub fn draw_next_letters(pen: Pen, layout: Layout, feelers: [Target]) {
+  size = layout.badge_radius()
+  for feeler in feelers {
+    letter = feeler.letters[feeler.letters.size - 1]
+    color = if bend(letter) < 0 { "#7fd8ff" } else { "#ffb08a" }
+    paint.disc(pen, feeler.point, size * 0.75, "#12142f")
+    paint.write(pen, "{Char(letter)}", feeler.point, size * 1.05, color)
+  }
 }

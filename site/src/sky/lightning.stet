@@ -28,6 +28,9 @@ pub fn draw_bolt(pen: Pen, layout: Layout, bolt: Bolt, motion: Motion) {
       draw_surge(pen, layout, motion, word, 1.0 - age / surge_seconds)
     }
   }
+
+  // This hides the bolt's blunt end.
+  paint.glow(pen, layout.origin(), layout.row_height() * 0.7, "240 235 255", 1.0)
 }
 
 // A new word flares along its whole path, trunk and all.

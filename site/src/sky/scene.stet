@@ -1,20 +1,37 @@
 // The canvas, and the loop that paints it.
 import browser
+import vectors { vec2 }
 import ../play
 import ./layout { Layout }
 import ./motion { Motion }
 import ./paint { Pen }
 import ./picture { Picture }
+import ./targets
 import ./weather
 
+// The layout of the latest frame, which is what a click is aimed at.
+var shown: Layout? = none
+
 pub view Sky() {
+  var is_over_letter = false
   live reached = play.rods.count(rod => rod.word is not none)
 
   <canvas
     role="img"
     aria-label="A storm, whose bolt reaches {@reached} of five rods"
+    on.click={fork_at(event)}
+    on.pointermove={@is_over_letter = letters_under(event) is not none}
+    class.pointing={@is_over_letter}
     on.mount={await animate(element)}
   ></canvas>
+}
+
+fn letters_under(event: PointerEvent) -> Text? {
+  targets.letters_at(try @shown, play.game.bolt, play.typed, vec2(event.x, event.y))
+}
+
+fn fork_at(event: PointerEvent) {
+  if letters_under(event) is some(letters) { play.retype(letters) }
 }
 
 fn animate(canvas: HTMLCanvasElement) {
@@ -29,9 +46,10 @@ fn animate(canvas: HTMLCanvasElement) {
     (width, height) = (F64(canvas.client_width), F64(canvas.client_height))
     if width == 0.0 or height == 0.0 { continue }
     layout = Layout { width, height, reach: motion.reach }
+    @shown = layout
     fit_pixels(pen, layout)
     seconds = now / 1000.0
-    Picture { layout, game: play.game, leader: play.leader, motion, clouds, seconds }.draw(pen)
+    Picture { layout, game: play.game, typed: play.typed, motion, clouds, seconds }.draw(pen)
   }
 }
 

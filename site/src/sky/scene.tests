@@ -1,6 +1,6 @@
 // The canvas is 880 by 800 here, so a spot is at x = 440 + 40 * column and y = 136 + 80 * row.
 import test_tabs { BrowserTab, css, wait }
-import ../player { open_game, play_words, press_keys }
+import ../player { click_sky, open_game, play_words, press_keys }
 
 with test_tabs
 
@@ -56,4 +56,23 @@ test "the bolt is drawn where its letters bend it, and keeps its trunk when a wo
   expect badge_at(tab, 2, 5) == "none" and not bolt_crosses(tab, 460.0, 470, 535)
   expect badge_at(tab, -4, 3) == "none"
   expect badge_at(tab, -2, 4) == "paid" and bolt_crosses(tab, 400.0, 310, 365)
+}
+
+test "only the rods that the typed letters can reach are glowing" {
+  tab = open_game()
+  press_keys(tab, "sto")
+  wait(1s)
+  tips = [(160.0, 536.0), (280.0, 456.0), (400.0, 536.0), (520.0, 536.0), (720.0, 616.0)]
+  glowing = tips.map(((x, y)) => tab.color_at(css("canvas"), x - 11.0, y).r > 80)
+  expect glowing == [false, true, true, true, false]
+}
+
+test "a word can be forked from the bolt by clicking letters in the sky" {
+  tab = open_game()
+  play_words(tab, "storm")
+  wait(1s)
+  for (x, y, letters) in [(360.0, 456.0, "STOR"), (800.0, 300.0, "STOR"), (480.0, 536.0, "STORY")] {
+    click_sky(tab, x, y)
+    expect tab.value("Your word") == letters
+  }
 }

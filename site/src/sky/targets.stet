@@ -1,0 +1,40 @@
+// The letters in the sky that can be clicked: those on the bolt, and those that could come next.
+import vectors { vec2 }
+import ../rules/bolt { Bolt, beginnings }
+import ../rules/path { spot_after }
+import ../rules/words
+import ./layout { Layout, Point }
+
+// A click at `point` types `letters`.
+pub data Target { letters: Text, point: Point }
+
+// The letters that could be typed next, apart from those that the bolt has already. Those that
+// land on one spot hang in a column, below any badge that's there.
+pub fn feelers(layout: Layout, bolt: Bolt, typed: Str) -> List<Target> {
+  fresh = words.next_steps(typed).filter(step => not bolt.segments.has(step))
+  var found = List<Target>()
+  for spot, steps in fresh.group_by(step => spot_after(step)) {
+    is_taken = bolt.segments.any(it => spot_after(it) == spot)
+    gap = if is_taken { 1.8 } else { 0.0 }
+    for i, letters in steps {
+      offset = vec2(0.0, gap + 1.35 * F64(i)) * layout.badge_radius()
+      found.push(Target { letters, point: layout.point(spot) + offset })
+    }
+  }
+
+  found
+}
+
+pub fn letters_at(layout: Layout, bolt: Bolt, typed: Str, click: Point) -> Text? {
+  badges = (bolt.segments.keys() + beginnings(words.known_part(typed))).map(letters => Target {
+    letters,
+    point: layout.point(spot_after(letters)),
+  })
+
+  targets = badges + feelers(layout, bolt, typed)
+
+  // Where two branches share a badge, a second click picks the other.
+  nearest = try targets.min_by(it => ((it.point - click).length().sort_key(), it.letters == typed))
+  if (nearest.point - click).length() > 2.0 * layout.badge_radius() { return none }
+  nearest.letters
+}

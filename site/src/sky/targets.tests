@@ -1,0 +1,16 @@
+const laptop = Layout { width: 880.0, height: 800.0 }
+
+test "a feeler is offered where each unpaid next letter would land" {
+  expect feelers(laptop, Bolt.of(["STORM"]), "STOR") == [
+    Target { letters: "STORE", point: vec2(320.0, 536.0) },
+    Target { letters: "STORK", point: vec2(520.0, 536.0) },
+    Target { letters: "STORY", point: vec2(480.0, 536.0) },
+  ]
+}
+
+test "clicks on a shared badge take turns between its branches" {
+  bolt = Bolt.of(["STAR", "STRAW"])
+  expect letters_at(laptop, bolt, "", vec2(283.0, 373.0)) == "STA"
+  expect letters_at(laptop, bolt, "STA", vec2(283.0, 373.0)) == "STR"
+  expect letters_at(laptop, bolt, "", vec2(700.0, 373.0)) is none
+}
