@@ -1,6 +1,7 @@
 import ./panel/keyboard { Keyboard, hear_key }
 import ./panel/meter { Meter }
 import ./panel/rod_list { RodList }
+import ./panel/word_list { WordList }
 import ./play
 import ./sky/scene { Sky }
 
@@ -13,6 +14,7 @@ view Page() {
     <div class="panel">
       <Meter/>
       <RodList/>
+      <WordList/>
       <p class="message {play.message.tone.name}" role="status">{play.message.text}</p>
       <Keyboard/>
     </div>
