@@ -1,6 +1,7 @@
 import ./panel/keyboard { Keyboard, hear_key }
 import ./panel/meter { Meter }
 import ./panel/rod_list { RodList }
+import ./panel/victory { Victory }
 import ./panel/word_list { WordList }
 import ./play
 import ./sky/scene { Sky }
@@ -14,9 +15,13 @@ view Page() {
     <div class="panel">
       <Meter/>
       <RodList/>
-      <WordList/>
-      <p class="message {play.message.tone.name}" role="status">{play.message.text}</p>
-      <Keyboard/>
+      if play.game.is_won() {
+        <Victory/>
+      } else {
+        <WordList/>
+        <p class="message {play.message.tone.name}" role="status">{play.message.text}</p>
+        <Keyboard/>
+      }
     </div>
   </main>
 }

@@ -21,6 +21,9 @@ pub live leader: Text = words.known_part(@typed)
 // The answer to the latest move, which shows until the player types again.
 var reply: Advice? = none
 
+// How many times the player has asked to see the flash again.
+pub var encores = 0
+
 pub live message = if @reply is some(reply) {
   reply
 } else if @typed.is_empty() {
@@ -32,6 +35,7 @@ pub live message = if @reply is some(reply) {
 pub fn is_letter(byte: u8) -> Bool { byte is 'a'..='z' | 'A'..='Z' }
 
 pub fn retype(text: Str) {
+  if @game.is_won() { return }
   @field = text.bytes.filter(byte => is_letter(byte)).utf8_lossy().first_bytes(most_letters)
   @reply = none
 }
@@ -57,3 +61,5 @@ pub fn take_back(word: Str) {
   @reply = Advice { text: "Removed {word}, and got {refund} charge back." }
   @game.take_back(word)
 }
+
+pub fn flash_again() { @encores += 1 }

@@ -11,7 +11,7 @@ pub fn focus_field() { Window.focus("word") }
 
 // Lets the player type without first clicking the field.
 pub fn hear_key(event: KeyEvent) {
-  if event.in_text_field or event.ctrl or event.meta or event.alt { return }
+  if play.game.is_won() or event.in_text_field or event.ctrl or event.meta or event.alt { return }
   if event.key == "Backspace" {
     play.erase_letter()
   } else if event.key == "Enter" and Window.find("button:focus", "").is_empty() {

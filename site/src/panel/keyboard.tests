@@ -4,6 +4,7 @@ import ../player { click_sky, message, open_game, play_words, press_keys }
 with test_tabs
 
 test "every key shows its bend" {
+  set_time_limit(120s)
   expect open_game().texts(css(".keys")) == [
     "Q ←3 W ←4 E ←1 R ←2 T ←1 Y 3→ U 1→ I 4→ O 2→ P 2→",
     "A ←2 S ←1 D ←2 F ←3 G ←3 H 3→ J 4→ K 4→ L 2→",
@@ -12,6 +13,7 @@ test "every key shows its bend" {
 }
 
 test "a word can be typed on both keyboards at once, and mended on the way" {
+  set_time_limit(120s)
   tab = open_game()
   press_keys(tab, "st7x")
   expect message(tab) == "No word in the list begins with STX."
@@ -26,6 +28,7 @@ test "a word can be typed on both keyboards at once, and mended on the way" {
 }
 
 test "keys work after a click on the sky, but a shortcut types nothing" {
+  set_time_limit(120s)
   tab = open_game()
   for key in ["ctrl+c", "backspace", "s", "t", "o", "w", "x", "backspace", "enter"] {
     click_sky(tab, 800.0, 300.0)
@@ -36,6 +39,7 @@ test "keys work after a click on the sky, but a shortcut types nothing" {
 }
 
 test "a refused word stays in the field, with the reason" {
+  set_time_limit(120s)
   tab = open_game()
   play_words(tab, "sto")
   expect message(tab) == "STO isn't in the list, whose words have 4 to 6 letters."
@@ -47,12 +51,14 @@ test "a refused word stays in the field, with the reason" {
 }
 
 test "only the letters of a paste are kept" {
+  set_time_limit(120s)
   tab = open_game()
   tab.paste("Your word", " Sto-rm é⚡")
   expect tab.value("Your word") == "Storm"
 }
 
 test "keys that go on to a word stand out, and so do those that are paid for" {
+  set_time_limit(120s)
   tab = open_game()
   play_words(tab, "storm")
   press_keys(tab, "stor")

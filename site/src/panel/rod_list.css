@@ -14,7 +14,7 @@ li.open { color: var(--ink) }
 li.struck { color: var(--gold) }
 li.stray { color: var(--alarm) }
 
-.tiles { display: flex; gap: 2px; padding: 0; color: inherit }
+.tiles { display: flex; gap: 2px; padding: 0; color: inherit; opacity: 1 }
 
 b {
   display: grid;

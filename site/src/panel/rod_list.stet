@@ -55,6 +55,7 @@ view PlayedWord(word: Str) {
   <button
     class="plain tiles"
     aria-label="Retype {word}"
+    disabled={play.game.is_won()}
     on.click={
       play.retype(word)
       focus_field()

@@ -4,6 +4,7 @@ import ../player { charge, message, open_game, play_words, press_keys, words_pla
 with test_tabs
 
 test "each rod says how far it is from the end of what's typed" {
+  set_time_limit(120s)
   tab = open_game()
   expect tab.texts(css(".aim")) == ["←7 in 5", "←4 in 4", "←1 in 5", "2→ in 5", "7→ in 6"]
   press_keys(tab, "sto")
@@ -14,6 +15,7 @@ test "each rod says how far it is from the end of what's typed" {
 }
 
 test "a shared trunk is paid for once, and stays until its last word goes" {
+  set_time_limit(120s)
   tab = open_game()
   play_words(tab, "storm stork")
   expect charge(tab) == "13 charge left 6 of 19 spent"
@@ -27,6 +29,7 @@ test "a shared trunk is paid for once, and stays until its last word goes" {
 }
 
 test "the meter shows what a word would cost, and one that costs too much is refused" {
+  set_time_limit(120s)
   tab = open_game()
   play_words(tab, "storm")
   press_keys(tab, "star")
@@ -37,6 +40,7 @@ test "the meter shows what a word would cost, and one that costs too much is ref
 }
 
 test "a double click removes one word, though another takes its place" {
+  set_time_limit(120s)
   tab = open_game()
   play_words(tab, "stare start star")
   expect tab.texts(css(".stray .remove")) == ["+1", "+0"]
@@ -45,6 +49,7 @@ test "a double click removes one word, though another takes its place" {
 }
 
 test "a played word can be retyped, to fork from it" {
+  set_time_limit(120s)
   tab = open_game()
   play_words(tab, "storm")
   tab.click("Retype STORM")

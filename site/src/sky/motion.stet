@@ -14,6 +14,8 @@ pub type Motion {
   // The seconds since each word joined the bolt.
   pub readonly word_ages: Map<Text, F64> = Map(),
   pub readonly reach: F64 = usual_reach,
+  // The seconds since the last rod was reached, while the game is won.
+  pub readonly flash_age: F64? = none,
 }
 
 pub fn Motion.new() -> Motion { Motion {} }
@@ -25,7 +27,10 @@ pub fn Motion.advance(edit self, game: Game, leader: Str, seconds: F64) {
   @grow(wanted, seconds * segments_a_second)
   @zoom(wanted, seconds)
   @word_ages = Map.of(game.bolt.words, word => (word, (@word_ages.get(word) else 0.0) + seconds))
+  @flash_age = if game.is_won() { (@flash_age else 0.0) + seconds } else { none }
 }
+
+pub fn Motion.restart_flash(edit self) { @flash_age = none }
 
 // A segment starts once the one above it is whole.
 fn Motion.grow(edit self, wanted: Set<Text>, step: F64) {

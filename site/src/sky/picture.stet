@@ -1,6 +1,8 @@
 // One frame of the picture, from back to front.
+import browser
 import ../rules/game { Game }
 import ../rules/rods { Rod, rods_of }
+import ./flash
 import ./guides
 import ./land
 import ./layout { Layout }
@@ -22,12 +24,32 @@ pub data Picture {
 
 pub fn Picture.draw(self, pen: Pen) {
   rods = rods_of(@game)
+  @draw_weather(pen)
+  land.draw_land(pen, @layout, rods, @seconds)
+  match @motion.flash_age {
+    none => @draw_play(pen, rods)
+    some(age) => @draw_flash(pen, rods, age)
+  }
+}
+
+fn Picture.draw_weather(self, pen: Pen) {
   weather.draw_sky(pen, @layout)
   weather.draw_rain(pen, @layout, @seconds)
   weather.draw_clouds(pen, @layout, @clouds, @seconds)
   weather.light_clouds(pen, @layout, 0.6 + 0.1 * (@seconds * 0.9).sin())
-  land.draw_land(pen, @layout, rods, @seconds)
-  @draw_guides(pen, rods)
+  if @motion.flash_age is some(age) { flash.light_sky(pen, @layout, age) }
+}
+
+fn Picture.draw_play(self, pen: Pen, rods: [Rod]) {
+  guides.draw_grid(pen, @layout)
+  for rod in rods {
+    if rod.word is some(word) {
+      flash.draw_sparks(pen, @layout, rod.spot, @motion.word_ages[word], 14)
+    } else {
+      guides.draw_tip(pen, @layout, rod, rod.is_open_to(@typed), @seconds)
+    }
+  }
+
   feelers = targets.feelers(@layout, @game.bolt, @typed)
   guides.draw_feelers(pen, @layout, feelers, @seconds)
   lightning.draw_bolt(pen, @layout, @game.bolt, @motion)
@@ -35,11 +57,14 @@ pub fn Picture.draw(self, pen: Pen) {
   letters.draw_letters(pen, @layout, @motion, rods, @typed)
 }
 
-fn Picture.draw_guides(self, pen: Pen, rods: [Rod]) {
-  guides.draw_grid(pen, @layout)
+fn Picture.draw_flash(self, pen: Pen, rods: [Rod], age: F64) {
+  lightning.draw_bolt(pen, @layout, @game.bolt, @motion)
+  flash.draw_strike(pen, @layout, @game.bolt, age)
   for rod in rods {
-    if rod.word is none {
-      guides.draw_tip(pen, @layout, rod, rod.is_open_to(@typed), @seconds)
-    }
+    flash.draw_sparks(pen, @layout, rod.spot, age - flash.hush_seconds, 40)
   }
+
+  pen.global_alpha = flash.letter_opacity(age)
+  letters.draw_letters(pen, @layout, @motion, rods, @typed)
+  pen.global_alpha = 1
 }

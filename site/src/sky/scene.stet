@@ -37,10 +37,16 @@ fn fork_at(event: PointerEvent) {
 fn animate(canvas: HTMLCanvasElement) {
   pen = canvas.get_context("2d") else return
   clouds = weather.gather_clouds()
-  var motion = Motion(), last_frame = await Window.next_frame()
+  var motion = Motion(), encores = 0, last_frame = await Window.next_frame()
   loop {
     now = await Window.next_frame()
-    motion.advance(play.game, play.leader, min(now - last_frame, 250.0) / 1000.0)
+    if replace(edit encores, play.encores) != play.encores { motion.restart_flash() }
+
+    // For someone who asks for less motion, the weather stands still and the rest skips to its end.
+    is_calm = Window.matches_media("(prefers-reduced-motion: reduce)")
+    seconds = if is_calm { 0.0 } else { now / 1000.0 }
+    elapsed = if is_calm { 60.0 } else { min(now - last_frame, 250.0) / 1000.0 }
+    motion.advance(play.game, play.leader, elapsed)
     last_frame = now
 
     (width, height) = (F64(canvas.client_width), F64(canvas.client_height))
@@ -48,7 +54,6 @@ fn animate(canvas: HTMLCanvasElement) {
     layout = Layout { width, height, reach: motion.reach }
     @shown = layout
     fit_pixels(pen, layout)
-    seconds = now / 1000.0
     Picture { layout, game: play.game, typed: play.typed, motion, clouds, seconds }.draw(pen)
   }
 }

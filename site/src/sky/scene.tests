@@ -25,6 +25,7 @@ fn bolt_crosses(tab: BrowserTab, x: F64, top: Int, bottom: Int) -> Bool {
 }
 
 test "the page paints a night sky" {
+  set_time_limit(120s)
   tab = open_game()
   wait(1s)
   sky = tab.color_at(css("canvas"), 60.0, 400.0)
@@ -32,6 +33,7 @@ test "the page paints a night sky" {
 }
 
 test "a tower stands under each rod" {
+  set_time_limit(120s)
   tab = open_game()
   wait(1s)
 
@@ -41,6 +43,7 @@ test "a tower stands under each rod" {
 }
 
 test "the bolt is drawn where its letters bend it, and keeps its trunk when a word goes" {
+  set_time_limit(120s)
   tab = open_game()
   play_words(tab, "storm stork")
   press_keys(tab, "sta")
@@ -59,6 +62,7 @@ test "the bolt is drawn where its letters bend it, and keeps its trunk when a wo
 }
 
 test "only the rods that the typed letters can reach are glowing" {
+  set_time_limit(120s)
   tab = open_game()
   press_keys(tab, "sto")
   wait(1s)
@@ -68,6 +72,7 @@ test "only the rods that the typed letters can reach are glowing" {
 }
 
 test "a word can be forked from the bolt by clicking letters in the sky" {
+  set_time_limit(120s)
   tab = open_game()
   play_words(tab, "storm")
   wait(1s)

@@ -1,6 +1,7 @@
 // The crooked line of each segment. Its ends come from the rules, and its kinks from its letters,
 // so a segment looks the same whichever words use it.
 import random
+import vectors { vec2 }
 import ../rules/path { spot_after }
 import ./layout { Layout, Point }
 
@@ -15,6 +16,19 @@ fn seed_of(segment: Str) -> Int {
 pub fn segment_line(layout: Layout, segment: Str) -> List<Point> {
   from = layout.point(spot_after(parent_of(segment)))
   crooked(from, layout.point(spot_after(segment)), seed_of(segment))
+}
+
+// The thin offshoots that a segment throws out in the flash.
+pub fn twigs(layout: Layout, segment: Str) -> List<List<Point>> {
+  var dice = random.new(seed_of(segment))
+  var lines: List<List<Point>> = [segment_line(layout, segment)]
+  for (parent, length) in [(0, 1.1), (1, 0.5), (0, 0.6)] {
+    from = lines[parent][dice.between(3, 12)]
+    heading = vec2(2.2 * (dice.float() - 0.5), 0.35 + 0.6 * dice.float())
+    lines.push(crooked(from, from + heading * (length * layout.row_height()), dice.below(1000)))
+  }
+
+  lines[1..]
 }
 
 // Nudges the middle of a line to one side, and then does the same to each half, four times over.

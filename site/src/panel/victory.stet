@@ -1,0 +1,43 @@
+// What takes the keyboard's place once every rod is reached.
+import ../play
+import ../rules/score { rate }
+
+pub view Victory() {
+  live spent = play.game.bolt.spent()
+  live least = play.game.storm.answer.spent()
+  live rating = rate(@spent - @least)
+
+  // The buttons wait a moment, or a second tap on Enter would land on one and skip the flash.
+  var is_ready = false
+  task get_ready {
+    await sleep(800ms)
+    @is_ready = true
+  }
+
+  <section
+    class="victory"
+    class.ready={@is_ready}
+    aria-label={@rating.title}
+    tabindex="-1"
+    autofocus
+  >
+    <Stars count={@rating.stars}/>
+    <h2>{@rating.title}</h2>
+    if @rating == :perfect {
+      <p>"You spent {@spent} charge, and no words in the list can do it for less."</p>
+    } else {
+      <p>
+        "You spent {@spent} charge. It can be done for {@least}, so remove a word if you'd like to try."
+      </p>
+    }
+    <div class="row">
+      <button disabled={not @is_ready} on.click={play.flash_again()}>"Flash again"</button>
+    </div>
+  </section>
+}
+
+pub view Stars(count: Int) {
+  <span class="stars" role="img" aria-label="{count} of 3 stars">
+    {"★".repeat(count)}<span class="unearned">{"★".repeat(3 - count)}</span>
+  </span>
+}

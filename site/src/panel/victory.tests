@@ -1,0 +1,48 @@
+import test_tabs { BrowserTab, css, wait }
+import ../player { open_game, play_words, press_keys }
+
+with test_tabs
+
+fn sky_light(tab: BrowserTab) -> Int { tab.color_at(css("canvas"), 780.0, 340.0).b }
+
+test "the fifth rod releases the flash, which fades and can be seen again" {
+  set_time_limit(120s)
+  tab = open_game()
+  play_words(tab, "stare stow storm stork")
+  wait(1500ms)
+  expect sky_light(tab) < 90 and not tab.is_visible("A perfect bolt")
+  play_words(tab, "sticky")
+  expect tab.is_disabled("Flash again")
+  wait(1500ms)
+  expect sky_light(tab) > 100 and tab.is_visible("A perfect bolt")
+  expect tab.name_of(css(".victory .stars")) == "3 of 3 stars"
+  wait(4s)
+  expect sky_light(tab) < 90
+  tab.click("Flash again")
+  wait(1500ms)
+  expect sky_light(tab) > 100
+}
+
+test "a costly win can be improved on, and keys pressed meanwhile are ignored" {
+  set_time_limit(120s)
+  tab = open_game()
+  play_words(tab, "stare best storm stork sticky")
+  expect tab.has_text(css(".victory"), "You spent 17 charge. It can be done for 14,")
+  expect tab.name_of(css(".victory .stars")) == "1 of 3 stars"
+  press_keys(tab, "abc")
+  tab.click("Remove BEST")
+  press_keys(tab, "stow")
+  tab.press("enter")
+  expect tab.is_visible("A perfect bolt")
+}
+
+test "the sky doesn't flash for someone who asks for less motion" {
+  set_time_limit(120s)
+  tab = open_game()
+  tab.set_reduced_motion(true)
+  play_words(tab, "stare stow storm stork sticky")
+  for _ in 0..8 {
+    wait(250ms)
+    expect sky_light(tab) < 90
+  }
+}
