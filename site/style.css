@@ -20,6 +20,9 @@
 body { background: var(--night) }
 
 .game {
+  --popover: #171a3a;
+  --secondary: #272b5a;
+  --accent: #30346a;
   display: grid;
   grid-template-columns: minmax(0, 1fr) 25rem;
   height: 100dvh;
@@ -30,7 +33,7 @@ body { background: var(--night) }
 .stage canvas { position: absolute; inset: 0; width: 100%; height: 100% }
 .stage canvas.pointing { cursor: pointer }
 
-.stage header {
+.stage > header {
   position: absolute;
   inset: 0 0 auto;
   display: flex;
@@ -72,3 +75,9 @@ h1 {
 
 .message.good { color: var(--gold) }
 .message.bad { color: var(--alarm) }
+
+/* Toasts keep to the sky, where they can't cover a key. */
+.toasts { --toasts-inset: 4rem auto auto 1rem }
+
+dialog { width: min(36rem, 100vw - 1.5rem) }
+dialog h2 { margin: 0; font: italic 400 1.6rem var(--font-heading) }

@@ -1,6 +1,8 @@
+import widgets/toasts
 import ./panel/keyboard { Keyboard, hear_key }
 import ./panel/meter { Meter }
 import ./panel/rod_list { RodList }
+import ./panel/toolbar { Toolbar }
 import ./panel/victory { Victory }
 import ./panel/word_list { WordList }
 import ./play
@@ -10,7 +12,7 @@ view Page() {
   <main class="game dark" on.keydown={hear_key(event)}>
     <div class="stage">
       <Sky/>
-      <header><h1>"Forked Word Lightning"</h1></header>
+      <Toolbar/>
     </div>
     <div class="panel">
       <Meter/>
@@ -23,5 +25,6 @@ view Page() {
         <Keyboard/>
       }
     </div>
+    <toasts.ToastList/>
   </main>
 }

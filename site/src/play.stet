@@ -1,14 +1,22 @@
 // The game that's being played, and all that the player can do to it.
+import router
+import storage
 import ./rules/advice { Advice }
 import ./rules/game { Game }
+import ./rules/progress { Progress }
 import ./rules/rods { rods_of }
-import ./rules/season { storm_numbered }
+import ./rules/season { StormNumber, storm_numbered }
 import ./rules/words
 
 // This is more than any word has, so that a longer word isn't quietly cut down to a listed one.
 const most_letters = 10
 
-pub var game = Game(storm_numbered(1))
+live saved = storage.slot("progress", Progress {})
+pub live progress = @saved.value
+
+pub var number: StormNumber = number_in_address() else @progress.latest
+live storm = storm_numbered(@number)
+pub live game = Game.after(@storm, @progress.attempt(@number).words)
 pub live rods = rods_of(@game)
 
 // The field keeps its letters in the case that they were typed in, so that its caret stays put.
@@ -32,6 +40,21 @@ pub live message = if @reply is some(reply) {
   advice.on_typing(@game, @typed)
 }
 
+fn number_in_address() -> StormNumber? { StormNumber.of(try router.query("storm")?.to_int()) }
+
+pub fn go_to(chosen: StormNumber) {
+  @number = chosen
+  @field = ""
+  @reply = none
+  @saved.change(it => it.latest = chosen)
+  router.replace("?storm={chosen}")
+}
+
+fn save(changed: Game) {
+  current = @number
+  @saved.change(it => it.record(current, changed))
+}
+
 pub fn is_letter(byte: u8) -> Bool { byte is 'a'..='z' | 'A'..='Z' }
 
 pub fn retype(text: Str) {
@@ -47,10 +70,11 @@ pub fn erase_letter() { retype(copy @field.first_bytes(max(@field.size - 1, 0)))
 pub fn submit() {
   word = copy @typed
   if word.is_empty() { return }
-  receipt = advice.on_played(@game, word)
-  if @game.play(word) {
+  var changed = copy @game
+  if changed.play(word) {
     @field = ""
-    @reply = receipt
+    @reply = advice.on_played(@game, word)
+    save(changed)
   } else {
     @reply = advice.on_refused(@game, word)
   }
@@ -59,7 +83,9 @@ pub fn submit() {
 pub fn take_back(word: Str) {
   refund = @game.bolt.refund_for(word)
   @reply = Advice { text: "Removed {word}, and got {refund} charge back." }
-  @game.take_back(word)
+  var changed = copy @game
+  changed.take_back(word)
+  save(changed)
 }
 
 pub fn flash_again() { @encores += 1 }

@@ -1,6 +1,9 @@
 // What takes the keyboard's place once every rod is reached.
+import browser
+import widgets/toasts
 import ../play
 import ../rules/score { rate }
+import ../rules/season { StormNumber }
 
 pub view Victory() {
   live spent = play.game.bolt.spent()
@@ -32,8 +35,29 @@ pub view Victory() {
     }
     <div class="row">
       <button disabled={not @is_ready} on.click={play.flash_again()}>"Flash again"</button>
+      <button disabled={not @is_ready} on.click={copy_result(@rating.stars, @spent)}>
+        "Copy result"
+      </button>
+      if StormNumber.of(play.number + 1) is some(next) {
+        <button class="primary" disabled={not @is_ready} on.click={play.go_to(next)}>
+          "Next storm"
+        </button>
+      }
     </div>
   </section>
+}
+
+// It leaves out the words, so that a friend can try the same storm.
+action copy_result(stars: Int, spent: Int) {
+  skip if running
+
+  link = "{window.location.origin}{window.location.pathname}?storm={play.number}"
+  boast = "Forked Word Lightning, storm {play.number}: {"★".repeat(stars)} for {spent} charge"
+  if await Clipboard.write("{boast}\n{link}") {
+    toasts.show("Copied, with a link to this storm.", kind: :success)
+  } else {
+    toasts.show("This browser wouldn't copy it.", kind: :error)
+  }
 }
 
 pub view Stars(count: Int) {

@@ -1,0 +1,16 @@
+// The title and the buttons that lie over the clouds.
+import icons { Icon }
+import ../play
+import ./storm_picker { StormPicker }
+
+pub view Toolbar() {
+  var is_picking = false
+
+  <header>
+    <h1>"Forked Word Lightning"</h1>
+    <button class="ghost" on.click={@is_picking = true}>
+      "Storm {play.number}"<Icon name={icons.chevron_down}/>
+    </button>
+  </header>
+  if @is_picking { <StormPicker on.close={@is_picking = false}/> }
+}

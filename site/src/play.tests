@@ -1,0 +1,68 @@
+import test_tabs { css, wait }
+import ./player { charge, open_game, play_words, press_keys, words_played }
+
+with test_tabs
+
+test "each storm keeps its own words, through a reload and a later visit" {
+  set_time_limit(120s)
+  tab = open_game()
+  play_words(tab, "storm")
+  press_keys(tab, "st")
+  tab.click("Storm 1")
+  tab.click("Storm 2, 0 stars")
+  expect charge(tab) == "20 charge left 0 of 20 spent" and tab.value("Your word") == ""
+  play_words(tab, "wheat")
+  tab.reload()
+  expect words_played(tab) == ["WHEAT"] and tab.address() == "/?storm=2"
+  tab.visit("/")
+  expect tab.is_visible("Storm 2")
+  tab.visit("/?storm=1")
+  expect words_played(tab) == ["STORM"]
+}
+
+test "a win can be shared, leads on to the next storm, and keeps its stars" {
+  set_time_limit(120s)
+  tab = open_game()
+  play_words(tab, "stare stow storm stork sticky")
+  wait(1s)
+  tab.click("Copy result")
+  copied = tab.copied() else ""
+  expect copied.starts_with("Forked Word Lightning, storm 1: ★★★ for 14 charge")
+  expect copied.ends_with("/?storm=1")
+  tab.click("Next storm")
+  tab.click("Storm 2")
+  tab.click("Storm 1, 3 stars")
+  tab.click("Remove STOW")
+  tab.click("Storm 1")
+  expect tab.is_visible("Storm 1, 3 stars")
+}
+
+test "an address that names no storm opens the first" {
+  expect open_game("/?storm={each("0", "101", "thunder")}").is_visible("Storm 1")
+}
+
+test "saved words that break the rules are left out" {
+  tab = open_game()
+  words = `["STORM","STORM","é","BREEZE","CLOUDY","RAIN"]`
+  tab.store(:local, "progress", `{"attempts":[[1,{"words":` + words + `}]]}`)
+  tab.reload()
+  expect words_played(tab) == ["STORM", "BREEZE", "CLOUDY"]
+}
+
+test "two tabs grow the same bolt, and draw on the same charge" {
+  set_time_limit(120s)
+  (first, second) = (open_game(), open_game())
+  second.type("Your word", "rain")
+  play_words(first, "storm breeze cloudy")
+  second.press("enter")
+  play_words(second, "stork")
+  expect words_played(first) == ["STORM", "STORK", "BREEZE", "CLOUDY"]
+  expect charge(second) == "1 charge left 18 of 19 spent"
+}
+
+test "the game goes on when nothing can be saved" {
+  tab = open_game()
+  tab.set_storage_full(true)
+  play_words(tab, "storm stork")
+  expect words_played(tab) == ["STORM", "STORK"]
+}

@@ -1,0 +1,31 @@
+// What's saved between visits. Words are saved, and not bolts, so that whatever is read back has to
+// pass the rules again.
+import json { Json }
+import ./game { Game }
+import ./score { rate }
+import ./season { StormNumber }
+
+type StarCount = Int where 0 <= it <= 3
+
+// `stars` is the most that the storm has ever earned.
+pub data Attempt { words: List<Text> = [], stars: StarCount = 0 }
+pub Attempt is Json
+
+pub data Progress { latest: StormNumber = 1, attempts: Map<Int, Attempt> = Map() }
+pub Progress is Json
+
+pub fn Progress.attempt(self, number: Int) -> Attempt { @attempts.get(number) else Attempt {} }
+
+pub fn Progress.record(edit self, number: StormNumber, game: Game) {
+  claim @attempt(number).words == game.bolt.words
+
+  // Trying for a better bolt never costs a star, in this storm or any other.
+  claim every other: Int { @attempt(other).stars >= (old self).attempt(other).stars }
+
+  @latest = number
+  edit attempt = @attempts.get_or_insert(number, Attempt {})
+  attempt.words = game.bolt.words
+  if game.is_won() {
+    attempt.stars = max(attempt.stars, rate(game.bolt.spent() - game.storm.answer.spent()).stars)
+  }
+}
