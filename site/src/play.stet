@@ -3,6 +3,7 @@ import router
 import storage
 import ./rules/advice { Advice }
 import ./rules/game { Game }
+import ./rules/hint { next_hint }
 import ./rules/progress { Progress }
 import ./rules/rods { rods_of }
 import ./rules/season { StormNumber, storm_numbered }
@@ -11,7 +12,7 @@ import ./rules/words
 // This is more than any word has, so that a longer word isn't quietly cut down to a listed one.
 const most_letters = 10
 
-live saved = storage.slot("progress", Progress {})
+live saved = storage.slot("progress", Progress {}, on.outside_change: @reply = none)
 pub live progress = @saved.value
 
 pub var number: StormNumber = number_in_address() else @progress.latest
@@ -21,7 +22,7 @@ pub live rods = rods_of(@game)
 
 // The field keeps its letters in the case that they were typed in, so that its caret stays put.
 pub var field = ""
-pub live typed = @field.upper_ascii()
+pub live typed = if @game.is_won() { "" } else { @field.upper_ascii() }
 
 // The bolt follows the typing only as far as some listed word does.
 pub live leader: Text = words.known_part(@typed)
@@ -32,10 +33,12 @@ var reply: Advice? = none
 // How many times the player has asked to see the flash again.
 pub var encores = 0
 
+live next_step = advice.between_words(@game, @number == 1)
+
 pub live message = if @reply is some(reply) {
   reply
 } else if @typed.is_empty() {
-  Advice { text: "Type a word that ends on the tip of a rod." }
+  @next_step
 } else {
   advice.on_typing(@game, @typed)
 }
@@ -50,9 +53,11 @@ pub fn go_to(chosen: StormNumber) {
   router.replace("?storm={chosen}")
 }
 
-fn save(changed: Game) {
+// Saves a move, and says what it did and what to do next.
+fn finish_move(changed: Game, receipt: Str) {
   current = @number
   @saved.change(it => it.record(current, changed))
+  @reply = Advice { text: "{receipt} {@next_step.text}", tone: @next_step.tone }
 }
 
 pub fn is_letter(byte: u8) -> Bool { byte is 'a'..='z' | 'A'..='Z' }
@@ -73,19 +78,37 @@ pub fn submit() {
   var changed = copy @game
   if changed.play(word) {
     @field = ""
-    @reply = advice.on_played(@game, word)
-    save(changed)
+    finish_move(changed, "Added {word} for {@game.bolt.cost_of(word)} charge.")
   } else {
     @reply = advice.on_refused(@game, word)
   }
 }
 
 pub fn take_back(word: Str) {
-  refund = @game.bolt.refund_for(word)
-  @reply = Advice { text: "Removed {word}, and got {refund} charge back." }
   var changed = copy @game
   changed.take_back(word)
-  save(changed)
+  finish_move(changed, "Removed {word}, and got {@game.bolt.refund_for(word)} charge back.")
+}
+
+// A hint is counted only if it tells the player something new.
+pub fn give_hint() {
+  match next_hint(@game, @typed) else return {
+    :type_letters(letters) => {
+      is_news = letters != @typed
+      retype(letters)
+      if is_news { count_hint() }
+    }
+    :remove(word) => {
+      told = Advice { text: "Try removing {word}." }
+      if @reply != told { count_hint() }
+      @reply = told
+    }
+  }
+}
+
+fn count_hint() {
+  current = @number
+  @saved.change(it => it.count_hint(current))
 }
 
 pub fn flash_again() { @encores += 1 }

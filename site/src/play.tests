@@ -1,5 +1,5 @@
 import test_tabs { css, wait }
-import ./player { charge, open_game, play_words, press_keys, words_played }
+import ./player { charge, message, open_game, play_words, press_keys, words_played }
 
 with test_tabs
 
@@ -65,4 +65,18 @@ test "the game goes on when nothing can be saved" {
   tab.set_storage_full(true)
   play_words(tab, "storm stork")
   expect words_played(tab) == ["STORM", "STORK"]
+}
+
+test "a player who's stuck is told so, and hints lead out of it to a win" {
+  set_time_limit(120s)
+  tab = open_game()
+  play_words(tab, "stare stow storm sticky breeze")
+  expect message(tab).ends_with("Too little charge is left to finish, so remove a word.")
+  tab.double_click("Hint")
+  expect message(tab) == "Try removing BREEZE."
+  tab.click("Remove BREEZE")
+  tab.double_click("Hint")
+  expect message(tab) == "STORK reaches the Castle for 1 charge. Press Enter."
+  tab.press("enter")
+  expect tab.has_text(css(".victory"), "You spent 14 charge and 2 hints,")
 }

@@ -1,9 +1,11 @@
 .typing { display: grid; gap: 0.3rem; max-width: none }
 
+.entry { display: flex; gap: 0.3rem; margin-bottom: 0.2rem }
+.entry > * { height: 2.6rem }
+
 input {
-  width: 100%;
-  height: 2.75rem;
-  margin-bottom: 0.2rem;
+  flex: 1;
+  width: 0;
   border-color: var(--edge);
   background: var(--night);
   color: var(--ink);

@@ -28,18 +28,23 @@ pub fn hear_key(event: KeyEvent) {
 
 pub view Keyboard() {
   <form class="typing" on.submit={play.submit()} on.click={focus_field()}>
-    // A phone's own keyboard would hide the sky, and doesn't show the bends.
-    <input
-      id="word"
-      aria-label="Your word"
-      placeholder="Type a word"
-      inputmode="none"
-      autocomplete="off"
-      spellcheck="false"
-      autofocus
-      value={play.field}
-      on.input={play.retype(value)}
-    />
+    <div class="entry">
+      // A phone's own keyboard would hide the sky, and doesn't show the bends.
+      <input
+        id="word"
+        aria-label="Your word"
+        placeholder="Type a word"
+        inputmode="none"
+        autocomplete="off"
+        spellcheck="false"
+        autofocus
+        value={play.field}
+        on.input={play.retype(value)}
+      />
+      <button type="button" on.click={play.give_hint()}>
+        <Icon name={icons.lightbulb}/>"Hint"
+      </button>
+    </div>
     for i, row in rows key i {
       <div class="keys">
         if i == 2 {

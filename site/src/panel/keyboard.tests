@@ -24,7 +24,8 @@ test "a word can be typed on both keyboards at once, and mended on the way" {
   expect message(tab) == "STORM reaches the Steeple for 5 charge. Press Enter."
   tab.press("enter")
   tab.press("enter")
-  expect message(tab).starts_with("Added STORM for 5 charge.") and tab.value("Your word") == ""
+  expect message(tab) == "Added STORM for 5 charge. Now try STORK, which shares its trunk."
+  expect tab.value("Your word") == ""
 }
 
 test "keys work after a click on the sky, but a shortcut types nothing" {
@@ -35,7 +36,7 @@ test "keys work after a click on the sky, but a shortcut types nothing" {
     tab.press(key)
   }
 
-  expect message(tab) == "Added STOW for 4 charge."
+  expect message(tab) == "Added STOW for 4 charge. Fork from the bolt to reach another rod."
 }
 
 test "a refused word stays in the field, with the reason" {

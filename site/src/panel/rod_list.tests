@@ -21,7 +21,8 @@ test "a shared trunk is paid for once, and stays until its last word goes" {
   expect charge(tab) == "13 charge left 6 of 19 spent"
   expect tab.texts(css(".remove")) == ["+1", "+1"] and tab.texts(css(".own")) == ["M", "K"]
   tab.click("Remove STORM")
-  expect message(tab) == "Removed STORM, and got 1 charge back."
+  expect message(tab)
+    == "Removed STORM, and got 1 charge back. Fork from the bolt to reach another rod."
   expect charge(tab) == "14 charge left 5 of 19 spent"
   expect tab.texts(css(".struck .tower")) == ["Castle"] and tab.texts(css(".remove")) == ["+5"]
   tab.click("Remove STORK")

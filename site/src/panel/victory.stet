@@ -5,10 +5,15 @@ import ../play
 import ../rules/score { rate }
 import ../rules/season { StormNumber }
 
+// What the win took, such as "14 charge and 2 hints".
+live price = match play.progress.attempt(play.number).hints {
+  0 => "{play.game.bolt.spent()} charge"
+  hints => "{play.game.bolt.spent()} charge and {hints.with_noun("hint", "hints")}"
+}
+
 pub view Victory() {
-  live spent = play.game.bolt.spent()
   live least = play.game.storm.answer.spent()
-  live rating = rate(@spent - @least)
+  live rating = rate(play.game.bolt.spent() - @least)
 
   // The buttons wait a moment, or a second tap on Enter would land on one and skip the flash.
   var is_ready = false
@@ -27,17 +32,15 @@ pub view Victory() {
     <Stars count={@rating.stars}/>
     <h2>{@rating.title}</h2>
     if @rating == :perfect {
-      <p>"You spent {@spent} charge, and no words in the list can do it for less."</p>
+      <p>"You spent {@price}, and no words in the list can do it for less."</p>
     } else {
       <p>
-        "You spent {@spent} charge. It can be done for {@least}, so remove a word if you'd like to try."
+        "You spent {@price}. It can be done for {@least}, so remove a word if you'd like to try."
       </p>
     }
     <div class="row">
       <button disabled={not @is_ready} on.click={play.flash_again()}>"Flash again"</button>
-      <button disabled={not @is_ready} on.click={copy_result(@rating.stars, @spent)}>
-        "Copy result"
-      </button>
+      <button disabled={not @is_ready} on.click={copy_result(@rating.stars)}>"Copy result"</button>
       if StormNumber.of(play.number + 1) is some(next) {
         <button class="primary" disabled={not @is_ready} on.click={play.go_to(next)}>
           "Next storm"
@@ -48,11 +51,11 @@ pub view Victory() {
 }
 
 // It leaves out the words, so that a friend can try the same storm.
-action copy_result(stars: Int, spent: Int) {
+action copy_result(stars: Int) {
   skip if running
 
   link = "{window.location.origin}{window.location.pathname}?storm={play.number}"
-  boast = "Forked Word Lightning, storm {play.number}: {"★".repeat(stars)} for {spent} charge"
+  boast = "Forked Word Lightning, storm {play.number}: {"★".repeat(stars)} for {@price}"
   if await Clipboard.write("{boast}\n{link}") {
     toasts.show("Copied, with a link to this storm.", kind: :success)
   } else {

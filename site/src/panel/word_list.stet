@@ -13,7 +13,7 @@ pub view WordList() {
     if play.typed.is_empty() {
       <p>
         "Words that begin alike pay for their trunk once. "
-        "As you type, the rods that you can still reach keep glowing."
+        "As you type, the rods that your letters can lead to keep glowing."
       </p>
     } else if play.typed.size < fewest_letters {
       <p>

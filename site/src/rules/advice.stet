@@ -1,5 +1,6 @@
 // What the page says about the letters that have been typed.
 import ./game { Game }
+import ./hint
 import ./path { spot_after }
 import ./rods { rods_of }
 import ./words
@@ -24,9 +25,20 @@ pub fn on_refused(game: Game, typed: Str) -> Advice {
   Advice { text: "{typed} isn't in the list, whose words have 4 to 6 letters.", tone: :bad }
 }
 
-// `game` is as it was before the word was played.
-pub fn on_played(game: Game, word: Str) -> Advice {
-  Advice { text: "Added {word} for {game.bolt.cost_of(word)} charge." }
+// What to do next, while nothing is typed. The first storm leads the player by the hand.
+pub fn between_words(game: Game, is_first_storm: Bool) -> Advice {
+  if not hint.can_finish(game) {
+    return Advice { text: "Too little charge is left to finish, so remove a word.", tone: :bad }
+  }
+
+  text = match game.bolt.words {
+    [] if is_first_storm => "Try typing STORM, and watch each letter bend the bolt."
+    ["STORM"] if is_first_storm => "Now try STORK, which shares its trunk."
+    [] => "Look for a beginning that keeps many rods glowing."
+    else => "Fork from the bolt to reach another rod."
+  }
+
+  Advice { text }
 }
 
 fn on_playable(game: Game, word: Str) -> Advice {

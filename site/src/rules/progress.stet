@@ -8,7 +8,7 @@ import ./season { StormNumber }
 type StarCount = Int where 0 <= it <= 3
 
 // `stars` is the most that the storm has ever earned.
-pub data Attempt { words: List<Text> = [], stars: StarCount = 0 }
+pub data Attempt { words: List<Text> = [], stars: StarCount = 0, hints: Size = 0 }
 pub Attempt is Json
 
 pub data Progress { latest: StormNumber = 1, attempts: Map<Int, Attempt> = Map() }
@@ -28,4 +28,8 @@ pub fn Progress.record(edit self, number: StormNumber, game: Game) {
   if game.is_won() {
     attempt.stars = max(attempt.stars, rate(game.bolt.spent() - game.storm.answer.spent()).stars)
   }
+}
+
+pub fn Progress.count_hint(edit self, number: StormNumber) {
+  @attempts.get_or_insert(number, Attempt {}).hints += 1
 }

@@ -1,5 +1,3 @@
-import ./bolt { Bolt }
-
 expect words_ending_at(Spot { column: 2, row: 5 }).has("STORK")
 expect cheapest_words([Spot { column: 0, row: 5 }, Spot { column: 40, row: 5 }]) is none
 
@@ -27,4 +25,11 @@ test "the search finds the least that trying every choice does" {
   found = cheapest_words(rods) else []
   expect found.map(word => spot_after(word)) == rods
   expect Bolt.of(found).spent() == plain_least(rods, Bolt(), 31)
+}
+
+test "the search makes the best use of segments that are paid for" {
+  paid = Bolt.of(["STORM", each("CLOUD", "THRILL", "PLANET", "BREEZE")])
+  rods = [Spot { column: -8, row: 5 }, Spot { column: 3, row: 4 }, Spot { column: 9, row: 6 }]
+  found = cheapest_words(rods, paid) else []
+  expect Bolt.of(paid.words + found).spent() == plain_least(rods, paid, 31)
 }
