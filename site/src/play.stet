@@ -8,12 +8,16 @@ import ./rules/progress { Progress }
 import ./rules/rods { rods_of }
 import ./rules/season { StormNumber, storm_numbered }
 import ./rules/words
+import ./sound { Sound }
 
 // This is more than any word has, so that a longer word isn't quietly cut down to a listed one.
 const most_letters = 10
 
 live saved = storage.slot("progress", Progress {}, on.outside_change: @reply = none)
 pub live progress = @saved.value
+
+live muting = storage.slot("muted", false)
+pub live is_muted = @muting.value
 
 pub var number: StormNumber = number_in_address() else @progress.latest
 live storm = storm_numbered(@number)
@@ -66,6 +70,7 @@ pub fn retype(text: Str) {
   if @game.is_won() { return }
   @field = text.bytes.filter(byte => is_letter(byte)).utf8_lossy().first_bytes(most_letters)
   @reply = none
+  make_sound(:letters(@typed))
 }
 
 pub fn type_letter(letter: Str) { retype("{@field}{letter}") }
@@ -79,6 +84,7 @@ pub fn submit() {
   if changed.play(word) {
     @field = ""
     finish_move(changed, "Added {word} for {@game.bolt.cost_of(word)} charge.")
+    make_sound(if @game.is_won() { :thunder } else { :crackle })
   } else {
     @reply = advice.on_refused(@game, word)
   }
@@ -111,4 +117,13 @@ fn count_hint() {
   @saved.change(it => it.count_hint(current))
 }
 
-pub fn flash_again() { @encores += 1 }
+pub fn flash_again() {
+  @encores += 1
+  make_sound(:thunder)
+}
+
+pub fn toggle_mute() { @muting.set(not @is_muted) }
+
+fn make_sound(wanted: Sound) {
+  if not @is_muted { sound.play(wanted) }
+}

@@ -80,3 +80,12 @@ test "a player who's stuck is told so, and hints lead out of it to a win" {
   tab.press("enter")
   expect tab.has_text(css(".victory"), "You spent 14 charge and 2 hints,")
 }
+
+test "muting is remembered, and Enter still adds a word that's typed afterward" {
+  tab = open_game()
+  tab.click("Mute")
+  press_keys(tab, "stow")
+  tab.press("enter")
+  tab.reload()
+  expect tab.attribute("Mute", "aria-pressed") == "true" and words_played(tab) == ["STOW"]
+}

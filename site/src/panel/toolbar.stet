@@ -11,6 +11,14 @@ pub view Toolbar() {
     <button class="ghost" on.click={@is_picking = true}>
       "Storm {play.number}"<Icon name={icons.chevron_down}/>
     </button>
+    <button
+      class="ghost icon"
+      aria-label="Mute"
+      aria-pressed={play.is_muted}
+      on.click={play.toggle_mute()}
+    >
+      <Icon name={if play.is_muted { icons.volume_x } else { icons.volume_2 }}/>
+    </button>
   </header>
   if @is_picking { <StormPicker on.close={@is_picking = false}/> }
 }
