@@ -1,10 +1,12 @@
 // The title and the buttons that lie over the clouds.
 import icons { Icon }
 import ../play
+import ./help { Help }
 import ./storm_picker { StormPicker }
 
 pub view Toolbar() {
   var is_picking = false
+  var is_helping = false
 
   <header>
     <h1>"Forked Word Lightning"</h1>
@@ -19,6 +21,10 @@ pub view Toolbar() {
     >
       <Icon name={if play.is_muted { icons.volume_x } else { icons.volume_2 }}/>
     </button>
+    <button class="ghost icon" aria-label="How to play" on.click={@is_helping = true}>
+      <Icon name={icons.circle_question_mark}/>
+    </button>
   </header>
+  if @is_helping { <Help on.close={@is_helping = false}/> }
   if @is_picking { <StormPicker on.close={@is_picking = false}/> }
 }

@@ -1,0 +1,13 @@
+import test_tabs { role }
+import ../player { open_game, press_keys }
+
+test "keys that are pressed over the help don't reach the game" with test_tabs {
+  tab = open_game()
+  press_keys(tab, "st")
+  tab.click("How to play")
+  expect tab.count(role(:dialog)) == 1
+  press_keys(tab, "xx")
+  tab.press("escape")
+  press_keys(tab, "o")
+  expect tab.count(role(:dialog)) == 0 and tab.value("Your word") == "sto"
+}
