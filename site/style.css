@@ -30,8 +30,8 @@ body { background: var(--night) }
 }
 
 .stage { position: relative }
-.stage canvas { position: absolute; inset: 0; width: 100%; height: 100% }
-.stage canvas.pointing { cursor: pointer }
+.sky, .sky canvas { position: absolute; inset: 0; width: 100%; height: 100% }
+.sky.pointing { cursor: pointer }
 
 .stage > header {
   position: absolute;
@@ -81,3 +81,12 @@ h1 {
 
 dialog { width: min(36rem, 100vw - 1.5rem) }
 dialog h2 { margin: 0; font: italic 400 1.6rem var(--font-heading) }
+
+/* On a narrow screen, the sky and the keys fit in one view, and the list of rods comes after. */
+@media (width < 46rem) {
+  .game { display: block; height: auto }
+  .stage { height: max(100svh - 24.5rem, 17rem) }
+  .stage > header { gap: 0; padding: 0.3rem 0.25rem 0 0.75rem }
+  h1 { font-size: 1.05rem }
+  .panel { gap: 0.3rem; min-height: 24.5rem; padding: 0.5rem; border: 0 }
+}

@@ -31,6 +31,11 @@ b.shared { border-color: transparent; background: #3d3785; color: var(--ink) }
 b.own { border-color: currentColor }
 
 .aim, .remove { justify-self: end; color: inherit; font-size: 0.82rem; white-space: nowrap }
-.remove { gap: 0.2rem; padding-inline: 0.4rem; color: var(--faint) }
+.remove { gap: 0.2rem; height: 100%; min-height: 0; padding-inline: 0.4rem; color: var(--faint) }
 .open .aim span { color: var(--bend-right); font-weight: 600 }
 .open .aim .left { color: var(--bend-left) }
+
+@media (width < 46rem), (height < 34rem) {
+  .rods { flex: none; order: 1 }
+  li { height: 2.5rem }
+}

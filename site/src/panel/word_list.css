@@ -19,3 +19,10 @@ p { max-height: 100%; margin: 0; overflow-y: auto; color: var(--faint); font-siz
 button { display: block; padding: 0.2rem; border-radius: 4px; font-size: 0.8rem; font-weight: 600 }
 button:hover { background: var(--edge) }
 span { color: var(--faint); font-weight: 400 }
+
+@media (width < 46rem), (height < 34rem) {
+  .word-list { flex: none; height: 2.25rem; min-height: 0; padding: 0; border: 0 }
+  p { font-size: 0.75rem; line-height: 1.4; text-align: center }
+  .words { display: flex; gap: 0.3rem; scrollbar-width: none }
+  button { flex: none; padding: 0.45rem 0.6rem; background: var(--raised) }
+}

@@ -16,17 +16,24 @@ pub view Sky() {
   var is_over_letter = false
   live reached = play.rods.count(rod => rod.word is not none)
 
-  <canvas
-    role="img"
-    aria-label="A storm, whose bolt reaches {@reached} of five rods"
+  // A click only saves typing, so the keyboard loses nothing by this not being a control.
+  <div
+    role="presentation"
+    class="sky"
+    class.pointing={@is_over_letter}
     on.click={fork_at(event)}
     on.pointermove={@is_over_letter = letters_under(event) is not none}
-    class.pointing={@is_over_letter}
-    on.mount={await animate(element)}
-  ></canvas>
+  >
+    <canvas
+      role="img"
+      aria-label="A storm, whose bolt reaches {@reached} of five rods"
+      on.mount={await animate(element)}
+    ></canvas>
+  </div>
 }
 
 fn letters_under(event: PointerEvent) -> Text? {
+  if play.game.is_won() { return none }
   targets.letters_at(try @shown, play.game.bolt, play.typed, vec2(event.x, event.y))
 }
 

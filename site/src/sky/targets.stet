@@ -22,7 +22,9 @@ pub fn feelers(layout: Layout, bolt: Bolt, typed: Str) -> List<Target> {
     }
   }
 
-  found
+  // Where rows are close, a column can run into a badge. The keyboard still has those letters.
+  badges = bolt.segments.map(segment => layout.point(spot_after(segment)))
+  found.filter(it => badges.all(badge => (badge - it.point).length() > 1.5 * layout.badge_radius()))
 }
 
 pub fn letters_at(layout: Layout, bolt: Bolt, typed: Str, click: Point) -> Text? {

@@ -14,3 +14,9 @@ test "clicks on a shared badge take turns between its branches" {
   expect letters_at(laptop, bolt, "STA", vec2(283.0, 373.0)) == "STR"
   expect letters_at(laptop, bolt, "", vec2(700.0, 373.0)) is none
 }
+
+test "on a phone, no letter is left under a badge of the row below" {
+  phone = Layout { width: 390.0, height: 370.0 }
+  offered = feelers(phone, Bolt.of(["SURFER", "SALT"]), "SU").map(it => it.letters)
+  expect offered.has("SUA") and not offered.has("SUD")
+}
