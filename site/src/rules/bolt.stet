@@ -24,9 +24,26 @@ pub fn Bolt.of(words: [Text]) -> Bolt {
 // The charge that's spent. A Set has no repeats, so this counts the distinct beginnings.
 pub fn Bolt.spent(self) -> Int { @segments.size }
 
+pub spec fn Bolt.has_all(self, words: [Text]) -> Bool {
+  every word in words { @words.has(word) }
+}
+
 // What a word would add to the charge that's spent.
 pub fn Bolt.cost_of(self, word: Str) -> Int {
-  beginnings(word).count(beginning => not @segments.has(beginning))
+  // The order that words are added in never matters: none costs more than the finished bolt allows.
+  claim every whole: Bolt {
+    if whole.has_all(@words) and whole.words.has(word) { @spent() + result <= whole.spent() }
+  }
+
+  var grown = copy self
+  grown.add(word)
+  prove every whole: Bolt {
+    if whole.has_all(grown.words) { grown.spent() <= whole.spent() }
+  } by {
+    fewer_words_cost_no_more(grown, whole)
+  }
+
+  grown.spent() - @spent()
 }
 
 // What removing one of the bolt's words would give back.
@@ -38,20 +55,9 @@ pub fn Bolt.refund_for(self, word: Str) -> Int {
 
 pub fn Bolt.add(edit self, word: Str) {
   claim @words == old @words + [word]
-  claim @spent() == old @spent() + old @cost_of(word)
 
   @words.push(word)
-  path = beginnings(word)
-  for done, beginning in path {
-    invariant every other: Text {
-      @segments.has(other) == ((old @segments).has(other) or path[..done].has(other))
-    }
-
-    invariant @segments.size
-      == old @segments.size + path[..done].count(it => not (old @segments).has(it))
-
-    @segments.add(beginning)
-  }
+  @segments.extend(beginnings(word))
 }
 
 pub fn Bolt.remove(edit self, word: Str) {
@@ -73,14 +79,22 @@ pub fn Bolt.remove(edit self, word: Str) {
 // A word's beginnings, from its first letter to the whole of it.
 pub fn beginnings(word: Str) -> List<Text> {
   claim every beginning: Text { result.has(beginning) == is_beginning_of(beginning, word) }
-  claim every i in 0..result.size { result[i].size == i + 1 }
 
-  List.filled_by(word.size, last => "{word[..last + 1]}")
+  var found = List<Text>()
+  for size in 1..=word.size {
+    invariant every it: Text {
+      found.has(it) == (is_beginning_of(it, word) and it.size < size)
+    }
+
+    if word.bytes[..size].utf8() is some(beginning) { found.push(beginning) }
+  }
+
+  found
 }
 
 // Some of a bolt's words never cost more than all of them.
-pub proof fn fewer_words_cost_no_more(few: Bolt, many: Bolt) {
-  require every word in few.words { many.words.has(word) }
+proof fn fewer_words_cost_no_more(few: Bolt, many: Bolt) {
+  require many.has_all(few.words)
 
   claim few.spent() <= many.spent()
 

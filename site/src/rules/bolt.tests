@@ -1,4 +1,5 @@
 expect beginnings("STORM") == ["S", "ST", "STO", "STOR", "STORM"]
+expect beginnings("NÉE") == ["N", "NÉ", "NÉE"]
 expect Bolt().spent() == 0
 
 test "STORM and STORK pay for their trunk once" {

@@ -12,10 +12,27 @@ pub type Game { pub readonly storm: Storm, pub readonly bolt: Bolt }
 
 pub fn Game.new(take storm: Storm) -> Game { Game { storm, bolt: Bolt() } }
 
+// Whether these words are all listed, and are all in some bolt that the storm's charge covers.
+spec fn are_allowed(storm: Storm, played: [Text]) -> Bool {
+  played.all(word => words.is_listed(word))
+    and any whole: Bolt { whole.has_all(played) and whole.spent() <= storm.charge }
+}
+
 // Plays the words in turn, and passes over any that's refused.
 pub fn Game.after(storm: Storm, played: [Text]) -> Game {
+  claim identical(result.storm, storm)
+  claim every word in result.bolt.words { played.has(word) }
+  claim if are_allowed(storm, played) { result.bolt.has_all(played) }
+
   var game = Game(storm)
-  for word in played { _ = game.play(word) }
+  for done, word in played {
+    invariant identical(game.storm, storm)
+    invariant every kept in game.bolt.words { played.has(kept) }
+    invariant if are_allowed(storm, played) { game.bolt.has_all(played[..done]) }
+
+    _ = game.play(word)
+  }
+
   game
 }
 
@@ -45,6 +62,8 @@ pub fn Game.play(edit self, word: Str) -> Bool {
 }
 
 pub fn Game.take_back(edit self, word: Str) {
+  claim @bolt.words == (old @bolt.words).filter(other => other != word)
+
   // A rod that another word reaches is still reached.
   claim every other in old @bolt.words { other == word or @reaches(spot_after(other)) }
 
@@ -67,20 +86,13 @@ pub fn Game.is_won(self) -> Bool {
 }
 
 // No player is ever set a storm that can't be won: playing its known words wins it.
-pub fn can_be_won(storm: Storm) -> Bool {
-  claim result
+pub proof fn every_storm_can_be_won(storm: Storm) {
+  claim if Game.after(storm, storm.answer.words) returns game { game.is_won() }
+}
 
-  var game = Game(storm)
-  for done, word in storm.answer.words {
-    invariant identical(game.storm, storm)
-    invariant every played in game.bolt.words { storm.answer.words.has(played) }
-    invariant every i in 0..done { game.bolt.words.has(storm.answer.words[i]) }
-
-    var grown = copy game.bolt
-    grown.add(word)
-    proof bolt.fewer_words_cost_no_more(grown, storm.answer)
-    _ = game.play(word)
+// The page keeps only a game's words, and plays them again after each move. That never loses one.
+pub proof fn replaying_loses_no_word(game: Game) {
+  claim if Game.after(game.storm, game.bolt.words) returns again {
+    again.bolt.has_all(game.bolt.words)
   }
-
-  game.is_won()
 }

@@ -11,7 +11,9 @@ fn plain_least(rods: [Spot], chosen: Bolt, limit: Int) -> Int {
   rod = rods.first() else return chosen.spent()
   var least = limit
   for word in words_ending_at(rod) {
-    if chosen.spent() + chosen.cost_of(word) >= least { continue }
+    var shared = 0
+    while shared < word.size and chosen.segments.has(word[..shared + 1]) { shared += 1 }
+    if chosen.spent() + word.size - shared >= least { continue }
     least = plain_least(rods[1..], Bolt.of(chosen.words + [word]), least)
   }
 
