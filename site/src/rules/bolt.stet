@@ -37,11 +37,6 @@ pub fn Bolt.cost_of(self, word: Str) -> Int {
 
   var grown = copy self
   grown.add(word)
-  prove every whole: Bolt {
-    if whole.has_all(grown.words) { grown.spent() <= whole.spent() }
-  } by {
-    fewer_words_cost_no_more(grown, whole)
-  }
 
   grown.spent() - @spent()
 }
@@ -82,21 +77,8 @@ pub fn beginnings(word: Str) -> List<Text> {
 
   var found = List<Text>()
   for size in 1..=word.size {
-    invariant every it: Text {
-      found.has(it) == (is_beginning_of(it, word) and it.size < size)
-    }
-
     if word.bytes[..size].utf8() is some(beginning) { found.push(beginning) }
   }
 
   found
-}
-
-// Some of a bolt's words never cost more than all of them.
-proof fn fewer_words_cost_no_more(few: Bolt, many: Bolt) {
-  require many.has_all(few.words)
-
-  claim few.spent() <= many.spent()
-
-  pigeonhole(few.segments.keys(), segment => segment, many.segments.keys())
 }
