@@ -20,7 +20,7 @@ pub view Help(on.close) {
     </p>
     <p>
       <strong>"Scout for free. "</strong>
-      "Nothing is spent until you press Enter. "
+      "Nothing is spent until you press Enter, and Escape clears your letters. "
       "A rod glows for as long as your letters can lead to it. "
       "Click a letter of the bolt to fork from there."
     </p>

@@ -11,8 +11,12 @@ pub fn focus_field() { Window.focus("word") }
 
 // Lets the player type without first clicking the field.
 pub fn hear_key(event: KeyEvent) {
-  if play.game.is_won() or event.in_text_field or event.ctrl or event.meta or event.alt { return }
-  if event.key == "Backspace" {
+  if play.game.is_won() or event.ctrl or event.meta or event.alt { return }
+  if event.key == "Escape" {
+    play.retype("")
+  } else if event.in_text_field {
+    return
+  } else if event.key == "Backspace" {
     play.erase_letter()
   } else if event.key == "Enter" and Window.find("button:focus", "").is_empty() {
     play.submit()

@@ -66,3 +66,11 @@ test "keys that go on to a word stand out, and so do those that are paid for" {
   expect tab.texts(css(".key:not(.dead) b")) == ["E", "Y", "K", "M"]
   expect tab.texts(css(".key.paid b")) == ["M"]
 }
+
+test "Escape clears the field" {
+  tab = open_game()
+  press_keys(tab, "rai")
+  tab.press("escape")
+  press_keys(tab, "s")
+  expect tab.value("Your word") == "s"
+}
