@@ -42,7 +42,7 @@ These are **proved**, for every call that returns. The files are in site/src/rul
 These are **only tested**:
 
 - That each of the 100 storms gets made, and that its three-star bolt really is the cheapest. The
-  search is compared with one that tries every choice, on ten sets of rods.
+  search is compared with one that tries every choice, in ten cases.
 - That following the hints wins from any position, and the warning that a bolt can't be finished.
 - All that the page shows and does: the bends on the keys, the meter, the refunds, the messages,
   which rods glow, where the bolt is drawn, the flash, saving, two tabs at once and a phone's layout.

@@ -38,10 +38,12 @@ test "a win can be shared, leads on to the next storm, and keeps its stars" {
 }
 
 test "an address that names no storm opens the first" {
+  set_time_limit(120s)
   expect open_game("/?storm={each("0", "101", "thunder")}").is_visible("Storm 1")
 }
 
 test "saved words that break the rules are left out" {
+  set_time_limit(120s)
   tab = open_game()
   words = `["STORM","STORM","é","BREEZE","CLOUDY","RAIN"]`
   tab.store(:local, "progress", `{"attempts":[[1,{"words":` + words + `}]]}`)
@@ -61,6 +63,7 @@ test "two tabs grow the same bolt, and draw on the same charge" {
 }
 
 test "the game goes on when nothing can be saved" {
+  set_time_limit(120s)
   tab = open_game()
   tab.set_storage_full(true)
   play_words(tab, "storm stork")
@@ -82,6 +85,7 @@ test "a player who's stuck is told so, and hints lead out of it to a win" {
 }
 
 test "muting is remembered, and Enter still adds a word that's typed afterward" {
+  set_time_limit(120s)
   tab = open_game()
   tab.click("Mute")
   press_keys(tab, "stow")

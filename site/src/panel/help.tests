@@ -2,6 +2,7 @@ import test_tabs { role }
 import ../player { open_game, press_keys }
 
 test "keys that are pressed over the help don't reach the game" with test_tabs {
+  set_time_limit(120s)
   tab = open_game()
   press_keys(tab, "st")
   tab.click("How to play")

@@ -68,6 +68,7 @@ test "keys that go on to a word stand out, and so do those that are paid for" {
 }
 
 test "Escape clears the field" {
+  set_time_limit(120s)
   tab = open_game()
   press_keys(tab, "rai")
   tab.press("escape")

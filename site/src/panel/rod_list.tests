@@ -38,6 +38,9 @@ test "the meter shows what a word would cost, and one that costs too much is ref
   play_words(tab, "breeze cloudy rain")
   expect message(tab) == "RAIN needs 4 charge, and you have 2."
   expect charge(tab) == "2 charge left 17 of 19 spent"
+  expect tab.count(css(".meter.short")) == 1
+  tab.type("Your word", "star")
+  expect tab.count(css(".meter.short")) == 0
 }
 
 test "a double click removes one word, though another takes its place" {

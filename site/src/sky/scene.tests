@@ -81,3 +81,31 @@ test "a word can be forked from the bolt by clicking letters in the sky" {
     expect tab.value("Your word") == letters
   }
 }
+
+test "a tower lights up once its rod is reached" {
+  set_time_limit(120s)
+  tab = open_game()
+  play_words(tab, "storm")
+  wait(2s)
+
+  // These are the steeple's clock and one of the castle's windows.
+  expect tab.color_at(css("canvas"), 400.0, 618.0).r > 240
+  expect tab.color_at(css("canvas"), 527.0, 618.0).r < 60
+}
+
+// How much light there is along a line across the segment from ST to STO.
+fn trunk_light(tab: BrowserTab) -> Int {
+  wait(2s)
+  List.filled_by(40, i => tab.color_at(css("canvas"), 400.0, F64(325 + i)).b).sum()
+}
+
+test "a segment brightens when it's paid for, and again when it's shared" {
+  set_time_limit(120s)
+  tab = open_game()
+  press_keys(tab, "storm")
+  typed = trunk_light(tab)
+  tab.press("enter")
+  paid = trunk_light(tab)
+  play_words(tab, "stork")
+  expect typed + 100 < paid and paid + 100 < trunk_light(tab)
+}
