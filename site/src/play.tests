@@ -1,5 +1,6 @@
 import test_tabs { css, wait }
 import ./player { charge, message, open_game, play_words, press_keys, words_played }
+import ./rules/published
 
 with test_tabs
 
@@ -35,6 +36,17 @@ test "a win can be shared, leads on to the next storm, and keeps its stars" {
   tab.click("Remove STOW")
   tab.click("Storm 1")
   expect tab.is_visible("Storm 1, 3 stars")
+}
+
+test "a link opens the storm that was published under its number" {
+  set_time_limit(120s)
+  tab = open_game()
+  for number in [2, 17, 57, 100] {
+    tab.visit("/?storm={number}")
+    was = published.storm(number)
+    expect tab.texts(css(".aim")) == was.rods
+    expect charge(tab) == "{was.charge} charge left 0 of {was.charge} spent"
+  }
 }
 
 test "an address that names no storm opens the first" {

@@ -1,9 +1,23 @@
 import ./game { Game }
+import ./path { with_arrow }
+import ./published
 
 // Saved games and shared links name a storm by its number. If these change, so have those storms.
 expect storm_numbered(1).charge == 19
 expect storm_numbered(2).answer.words == ["WADE", "WHEAT", "WHEY", "WHOOP", "WHOLLY"]
 expect storm_numbered(8).answer.words == ["READ", "REALM", "RELIC", "RELISH", "REJOIN"]
+
+// If this fails, undo the change to the words, the bends or the dice. Don't edit the record.
+test "every storm is still the one that was published, and its saved game still wins" {
+  number = each(1..=storm_count)
+  (made, was) = (storm_numbered(number), published.storm(number))
+  expect made.rods.map(rod => "{with_arrow(rod.column)} in {rod.row}") == was.rods
+  expect made.charge == was.charge and made.answer.spent() == was.least
+  saved = Game.after(made, was.words)
+  expect saved.is_won() and saved.bolt.spent() == was.least
+}
+
+expect published.storm_count() == storm_count
 
 test "every storm is won by its known words, and by nothing cheaper" {
   made = storm_numbered(each(1..=storm_count))
