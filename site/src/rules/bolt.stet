@@ -28,8 +28,15 @@ pub spec fn Bolt.has_all(self, words: [Text]) -> Bool {
   every word in words { @words.has(word) }
 }
 
+// How many of these segments the bolt doesn't have.
+pub spec fn Bolt.lacking(self, path: [Text]) -> Int { path.count(it => not @segments.has(it)) }
+
 // What a word would add to the charge that's spent.
 pub fn Bolt.cost_of(self, word: Str) -> Int {
+  // It costs 1 for each of its beginnings that the bolt lacks.
+  claim result == @lacking(beginnings(word))
+  claim 0 <= result <= word.size
+
   // The order that words are added in never matters: none costs more than the finished bolt allows.
   claim every whole: Bolt {
     if whole.has_all(@words) and whole.words.has(word) { @spent() + result <= whole.spent() }
@@ -41,8 +48,20 @@ pub fn Bolt.cost_of(self, word: Str) -> Int {
   grown.spent() - @spent()
 }
 
+// Whether any word but this one runs along the segment.
+pub spec fn Bolt.is_shared(self, segment: Str, word: Str) -> Bool {
+  any other in @words { other != word and other.starts_with(segment) }
+}
+
 // What removing one of the bolt's words would give back.
 pub fn Bolt.refund_for(self, word: Str) -> Int {
+  // It gives back 1 for each segment that no other word uses.
+  claim result == @segments.keys().count(segment => not @is_shared(segment, word))
+  claim 0 <= result <= word.size
+
+  spec own = @segments.keys().filter(segment => not @is_shared(segment, word))
+  proof pigeonhole(own, segment => segment, beginnings(word))
+
   var rest = copy self
   rest.remove(word)
   @spent() - rest.spent()
@@ -50,14 +69,25 @@ pub fn Bolt.refund_for(self, word: Str) -> Int {
 
 pub fn Bolt.add(edit self, word: Str) {
   claim @words == old @words + [word]
+  claim @spent() == old @spent() + old @lacking(beginnings(word))
 
   @words.push(word)
-  @segments.extend(beginnings(word))
+  path = beginnings(word)
+  for done, beginning in path {
+    invariant every it: Text {
+      @segments.has(it) == (old @segments.has(it) or path[..done].has(it))
+    }
+
+    invariant @segments.size == old @spent() + (old self).lacking(path[..done])
+
+    @segments.add(beginning)
+  }
 }
 
 pub fn Bolt.remove(edit self, word: Str) {
   claim @words == (old @words).filter(other => other != word)
   claim @spent() <= old @spent()
+  claim @spent() == old @spent() - old @refund_for(word)
 
   // No other word loses any part of its path.
   claim every other in old @words {
@@ -74,6 +104,7 @@ pub fn Bolt.remove(edit self, word: Str) {
 // A word's beginnings, from its first letter to the whole of it.
 pub fn beginnings(word: Str) -> List<Text> {
   claim every beginning: Text { result.has(beginning) == is_beginning_of(beginning, word) }
+  claim result.all_distinct(beginning => beginning) and result.size <= word.size
 
   var found = List<Text>()
   for size in 1..=word.size {
@@ -81,4 +112,18 @@ pub fn beginnings(word: Str) -> List<Text> {
   }
 
   found
+}
+
+// Adding a word and removing it again neither wastes charge nor makes any.
+pub proof fn a_refund_matches_the_cost(before: Bolt, word: Text, after: Bolt) {
+  require not before.words.has(word) and after.words == before.words + [word]
+
+  claim after.refund_for(word) == before.cost_of(word)
+
+  bought = beginnings(word).filter(it => not before.segments.has(it))
+  freed = after.segments.keys().filter(it => not after.is_shared(it, word))
+  prove every it in bought { freed.has(it) }
+  prove every it in freed { bought.has(it) }
+  pigeonhole(bought, it => it, freed)
+  pigeonhole(freed, it => it, bought)
 }

@@ -11,6 +11,10 @@ test "STORM and STORK pay for their trunk once" {
   expect bolt.segments.keys() == ["S", "ST", "STO", "STOR", "STORK"]
 }
 
+expect Bolt.of(["STORM", "STAR"]).refund_for("STORM") == 3
+expect Bolt.of(["STORM", "STORMY"]).refund_for("STORM") == 0
+expect Bolt.of(["STORM"]).refund_for("STORK") == 0
+
 test "words that only end alike share nothing" { expect Bolt.of(["LIGHT", "NIGHT"]).spent() == 10 }
 
 test "a word that lies along another is free, and takes nothing with it" {
@@ -38,12 +42,14 @@ fn plain_count(words: [Text]) -> Int {
   total
 }
 
-test "the charge matches a plain count, and each word costs what was quoted" (picks: List<u8>) {
+test "the charge matches a plain count, and each cost and refund is as quoted" (picks: List<u8>) {
   var bolt = Bolt()
   for pick in picks {
     word = samples[Int(pick) % samples.size]
     if bolt.words.has(word) {
+      quoted = bolt.spent() - bolt.refund_for(word)
       bolt.remove(word)
+      expect bolt.spent() == quoted
     } else {
       quoted = bolt.spent() + bolt.cost_of(word)
       bolt.add(word)
