@@ -127,3 +127,8 @@ pub proof fn a_refund_matches_the_cost(before: Bolt, word: Text, after: Bolt) {
   pigeonhole(bought, it => it, freed)
   pigeonhole(freed, it => it, bought)
 }
+
+// A bolt costs no more than any other that has all of its words.
+pub proof fn a_part_costs_no_more(part: Bolt, whole: Bolt) {
+  claim if whole.has_all(part.words) { part.spent() <= whole.spent() }
+}

@@ -1,5 +1,5 @@
 // A game is a storm, and the bolt that the player has grown in it.
-import ./bolt { Bolt }
+import ./bolt { Bolt, a_part_costs_no_more }
 import ./path { Spot, spot_after }
 import ./storm { Storm }
 import ./words
@@ -9,6 +9,7 @@ pub type Refusal = not_listed | already_there | too_costly
 pub type Game { pub readonly storm: Storm, pub readonly bolt: Bolt }
   claim @bolt.spent() <= @storm.charge
   claim every word in @bolt.words { words.is_listed(word) }
+  claim @bolt.words.all_distinct(word => word)
 
 pub fn Game.new(take storm: Storm) -> Game { Game { storm, bolt: Bolt() } }
 
@@ -24,11 +25,15 @@ pub fn Game.after(storm: Storm, played: [Text]) -> Game {
   claim every word in result.bolt.words { played.has(word) }
   claim if are_allowed(storm, played) { result.bolt.has_all(played) }
 
+  spec is_faultless = are_allowed(storm, played) and played.all_distinct(word => word)
+  claim if is_faultless { result.bolt.words == played }
+
   var game = Game(storm)
   for done, word in played {
     invariant identical(game.storm, storm)
     invariant every kept in game.bolt.words { played.has(kept) }
     invariant if are_allowed(storm, played) { game.bolt.has_all(played[..done]) }
+    invariant if is_faultless { game.bolt.words == played[..done] }
 
     _ = game.play(word)
   }
@@ -37,13 +42,22 @@ pub fn Game.after(storm: Storm, played: [Text]) -> Game {
 }
 
 pub fn Game.charge_left(self) -> Int {
-  claim result >= 0
+  claim result >= 0 and result + @bolt.spent() == @storm.charge
 
   @storm.charge - @bolt.spent()
 }
 
 // Why this word can't be played, if it can't.
 pub fn Game.refusal(self, word: Str) -> Refusal? {
+  // A word is only refused for a reason that's true.
+  spec is_affordable = @bolt.spent() + @bolt.cost_of(word) <= @storm.charge
+  claim match result {
+    none => words.is_listed(word) and not @bolt.words.has(word) and is_affordable
+    some(:not_listed) => not words.is_listed(word)
+    some(:already_there) => @bolt.words.has(word)
+    some(:too_costly) => not is_affordable
+  }
+
   if not words.is_listed(word) { return :not_listed }
   if @bolt.words.has(word) { return :already_there }
   if @bolt.cost_of(word) > @charge_left() { return :too_costly }
@@ -54,6 +68,10 @@ pub fn Game.refusal(self, word: Str) -> Refusal? {
 pub fn Game.play(edit self, word: Str) -> Bool {
   claim result == (old @refusal(word) is none)
   claim if result { @bolt.words == old @bolt.words + [word] } else { identical(self, old self) }
+  claim if result {
+    @charge_left() == old @charge_left() - old @bolt.cost_of(word)
+  }
+
   claim identical(@storm, old @storm)
 
   if @refusal(word) is not none { return false }
@@ -63,6 +81,8 @@ pub fn Game.play(edit self, word: Str) -> Bool {
 
 pub fn Game.take_back(edit self, word: Str) {
   claim @bolt.words == (old @bolt.words).filter(other => other != word)
+  claim @charge_left() == old @charge_left() + old @bolt.refund_for(word)
+  claim identical(@storm, old @storm)
 
   // A rod that another word reaches is still reached.
   claim every other in old @bolt.words { other == word or @reaches(spot_after(other)) }
@@ -72,6 +92,9 @@ pub fn Game.take_back(edit self, word: Str) {
 
 // A word reaches a rod by ending on its tip. Passing through isn't enough.
 pub fn Game.word_at(self, rod: Spot) -> Text? {
+  // Of the words that end there, it's the one that was played first.
+  claim result == @bolt.words.filter(word => spot_after(word) == rod).first()
+
   @bolt.words.first_where(word => spot_after(word) == rod)
 }
 
@@ -90,9 +113,15 @@ pub proof fn every_storm_can_be_won(storm: Storm) {
   claim if Game.after(storm, storm.answer.words) returns game { game.is_won() }
 }
 
-// The page keeps only a game's words, and plays them again after each move. That never loses one.
-pub proof fn replaying_loses_no_word(game: Game) {
+// The page keeps only a game's words, and plays them again after each move. That gives the same
+// words in the same order, for the same charge.
+pub proof fn replaying_changes_nothing(game: Game) {
   claim if Game.after(game.storm, game.bolt.words) returns again {
-    again.bolt.has_all(game.bolt.words)
+    again.bolt.words == game.bolt.words and again.bolt.spent() == game.bolt.spent()
+  }
+
+  if Game.after(game.storm, game.bolt.words) returns again {
+    a_part_costs_no_more(again.bolt, game.bolt)
+    a_part_costs_no_more(game.bolt, again.bolt)
   }
 }

@@ -44,3 +44,11 @@ test "replaying leaves out whatever breaks the rules" {
   game = Game.after(sample(0), ["STORM", "STORM", "ÉCLAIR", "", "BREEZE", "CLOUD"])
   expect game.bolt.words == ["STORM", "BREEZE"]
 }
+
+test "a rod shows its earliest word, through a replay and until that's taken back" {
+  var game = Game.after(sample(0), ["START", "STARE"])
+  expect game.word_at(spot_after("STARE")) == "START"
+  game.take_back("START")
+  expect game.play("START")
+  expect Game.after(game.storm, game.bolt.words).word_at(spot_after("START")) == "STARE"
+}
