@@ -1,21 +1,28 @@
-// These need S, ST, STO, STOR, STORM, STORK, STA, STAR, STAG, STOO and STOOL, which make 11.
-const known: List<Text> = ["STAG", "STAR", "STORM", "STORK", "STOOL"]
+// These need S, ST, STO, STOR, STORM, STORK, STA, STAG, STOW, STON and STONY, which make 11.
+const known: List<Text> = ["STAG", "STOW", "STORM", "STORK", "STONY"]
 
 fn sample(spare: u8) -> Storm {
   Storm.around(known, spare) else panic("these are five listed words")
 }
 
 expect sample(0).rods.map(rod => (rod.column, rod.row))
-  == [(-7, 4), (-6, 4), (-1, 5), (2, 5), (4, 5)]
+  == [(-7, 4), (-4, 4), (-1, 5), (2, 5), (5, 5)]
 
 expect sample(0).charge == 11 and sample(3).charge == 14
 expect Storm.around(known[..4], 0) is none
-expect Storm.around(["STAG", "STAR", "STORM", "STORK", "STOOZ"], 0) is none
+expect Storm.around(["STAG", "STOW", "STORM", "STORK", "STOOY"], 0) is none
+
+test "rods can't share a spot, crowd each other or stand out of order" {
+  expect Storm.around(["STARE", "START", "STORM", "STORK", "STONY"], 0) is none
+  expect Storm.around(["STORM", "STORM", "STORM", "STORM", "STORM"], 0) is none
+  expect Storm.around(["STAG", "STOW", "STORM", "STORK", "STOOL"], 0) is none
+  expect Storm.around(known.reversed(), 0) is none
+}
 
 test "the last rod wins, even with the last of the charge" {
   var game = Game.after(sample(0), known[..4])
   expect not game.is_won() and game.charge_left() == 2
-  expect game.play("STOOL")
+  expect game.play("STONY")
   expect game.is_won() and game.charge_left() == 0
 }
 

@@ -2,14 +2,12 @@
 import random
 import ./path { Spot }
 import ./solver
-import ./storm { Storm, rod_count }
+import ./storm { Storm, rod_count, rod_gap }
 import ./words
 
 pub const storm_count = 100
 pub type StormNumber = Int where 1 <= it <= storm_count
 
-// Rods stand at least this many columns apart, to leave room for their towers.
-const rod_gap = 3
 const farthest_column = 9
 
 // The first storm teaches the game, so its words are chosen by hand.

@@ -5,6 +5,9 @@ import ./words
 
 pub const rod_count = 5
 
+// Rods stand at least this many columns apart, to leave room for their towers.
+pub const rod_gap = 3
+
 pub type Storm {
   pub readonly rods: List<Spot>,
   pub readonly charge: Int,
@@ -15,15 +18,40 @@ pub type Storm {
   claim every i in 0..rod_count { spot_after(@answer.words[i]) == @rods[i] }
   claim every word in @answer.words { words.is_listed(word) }
   claim @answer.spent() <= @charge
+  // The rods go from left to right, as their towers do.
+  claim every i in 1..rod_count { @rods[i].column - @rods[i - 1].column >= rod_gap }
+
+fn end_far_apart(known: [Text]) -> Bool {
+  claim result == (every i in 1..known.size {
+    spot_after(known[i - 1]).column + rod_gap <= spot_after(known[i]).column
+  })
+
+  for i in 1..known.size {
+    if spot_after(known[i]).column - spot_after(known[i - 1]).column < rod_gap { return false }
+  }
+
+  true
+}
 
 // Puts a rod at the end of each word, and allows `spare` more charge than the words need. This is
 // the only way to make a storm.
 pub fn Storm.around(known: [Text], spare: u8) -> Storm? {
   claim (result is not none)
-    == (known.size == rod_count and known.all(word => words.is_listed(word)))
-  claim if result is some(storm) { storm.answer.words == known }
+    == (known.size == rod_count
+      and known.all(word => words.is_listed(word))
+      and end_far_apart(known))
+  claim if result is some(storm) { storm.answer.words == known and storm.spare() == spare }
 
   if known.size != rod_count or not known.all(word => words.is_listed(word)) { return none }
+  if not end_far_apart(known) { return none }
   answer = Bolt.of(known)
   Storm { rods: known.map(word => spot_after(word)), charge: answer.spent() + spare, answer }
+}
+
+// How much more charge there is than the known words need.
+pub spec fn Storm.spare(self) -> Int { @charge - @answer.spent() }
+
+// A win takes five different words, since no two rods are on one spot.
+pub proof fn no_word_reaches_two_rods(storm: Storm, word: Str) {
+  claim storm.rods.count(rod => rod == spot_after(word)) <= 1
 }
