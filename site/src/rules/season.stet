@@ -22,6 +22,8 @@ table spare_charge(number: StormNumber) -> u8 {
 }
 
 pub fn storm_numbered(number: StormNumber) -> Storm {
+  claim result.spare() == spare_charge(number)
+
   var dice = random.new(number)
   loop {
     known = if number == 1 {
@@ -50,4 +52,13 @@ fn is_worth_playing(made: Storm) -> Bool {
   has_every_height = Set.of(made.rods.map(rod => rod.row)).size == 3
   needs_sharing = made.charge <= made.rods.sum(rod => rod.row) - 4
   has_one_trunk and has_every_height and needs_sharing
+}
+
+// A later storm never has more charge to spare, and every storm has room for a two-star bolt.
+pub proof fn spare_charge_never_rises(earlier: StormNumber, later: StormNumber) {
+  require earlier <= later
+
+  claim if storm_numbered(earlier) returns easier and storm_numbered(later) returns harder {
+    2 <= harder.spare() <= easier.spare()
+  }
 }

@@ -32,3 +32,9 @@ test "no two storms have the same rods" {
   var seen = Set<List<Spot>>()
   for number in 1..=storm_count { expect seen.add(storm_numbered(number).rods) }
 }
+
+test "the charge to spare falls from 5 to 2" {
+  (number, spare) = each((1, 5), (5, 5), (6, 4), (20, 4), (21, 3), (60, 3), (61, 2), (100, 2))
+  made = storm_numbered(number)
+  expect Game.after(made, made.answer.words).charge_left() == spare
+}
