@@ -16,8 +16,24 @@ pub Progress is Json
 
 pub fn Progress.attempt(self, number: Int) -> Attempt { @attempts.get(number) else Attempt {} }
 
+// The cheapest bolt earns three stars, one within 2 of it earns two, and any other win earns one.
+spec fn stars_due(game: Game) -> Int {
+  (spent, least) = (game.bolt.spent(), game.storm.answer.spent())
+  if game.is_won() { 1 + Int(spent <= least + 2) + Int(spent <= least) } else { 0 }
+}
+
 pub fn Progress.record(edit self, number: StormNumber, game: Game) {
-  claim @attempt(number).words == game.bolt.words
+  claim @attempt(number).words == game.bolt.words and @latest == number
+
+  // Only a win earns stars, and a storm keeps the most that it has earned.
+  spec before = (old self).attempt(number)
+  claim @attempt(number).stars == max(Int(before.stars), stars_due(game))
+
+  // Nothing else changes.
+  claim @attempt(number).hints == before.hints
+  claim every other: Int {
+    other == number or @attempt(other) == (old self).attempt(other)
+  }
 
   // Trying for a better bolt never costs a star, in this storm or any other.
   claim every other: Int { @attempt(other).stars >= (old self).attempt(other).stars }
@@ -31,5 +47,16 @@ pub fn Progress.record(edit self, number: StormNumber, game: Game) {
 }
 
 pub fn Progress.count_hint(edit self, number: StormNumber) {
+  spec before = (old self).attempt(number)
+  claim @attempt(number).hints == before.hints + 1
+
+  // A hint costs no stars, and nothing else changes either.
+  claim @attempt(number).stars == before.stars and @attempt(number).words == before.words
+  claim every other: Int {
+    other == number or @attempt(other) == (old self).attempt(other)
+  }
+
+  claim @latest == old @latest
+
   @attempts.get_or_insert(number, Attempt {}).hints += 1
 }
