@@ -36,3 +36,16 @@ test "following the hints wins from any position" (number: StormNumber, picks: L
 
   expect game.is_won()
 }
+
+test "a player is warned just when no words could finish" (number: StormNumber, picks: [u16; 5]) {
+  set_time_limit(120s)
+  var game = Game(storm_numbered(number))
+
+  // Words from the storm's own trunk are cheap, so they bring the bolt to its limit by small steps.
+  nearby: List<Text> = words.starting_with(game.storm.answer.words[0].first_bytes(1))
+  for pick in picks {
+    _ = game.play(nearby[Int(pick) % nearby.size])
+    least = game.bolt.spent() + solver.least_by_alphabet(game.storm.rods, game.bolt.words)
+    expect least_total(game) == least and can_finish(game) == (least <= game.storm.charge)
+  }
+}

@@ -1,3 +1,5 @@
+import ./season { storm_count, storm_numbered }
+
 expect words_ending_at(Spot { column: 2, row: 5 }).has("STORK")
 expect cheapest_words([Spot { column: 0, row: 5 }, Spot { column: 40, row: 5 }]) is none
 
@@ -27,6 +29,7 @@ test "the search finds the least that trying every choice does" {
   found = cheapest_words(rods) else []
   expect found.map(word => spot_after(word)) == rods
   expect Bolt.of(found).spent() == plain_least(rods, Bolt(), 31)
+  expect Bolt.of(found).spent() == least_by_alphabet(rods, [])
 }
 
 test "the search makes the best use of segments that are paid for" {
@@ -34,4 +37,46 @@ test "the search makes the best use of segments that are paid for" {
   rods = [Spot { column: -8, row: 5 }, Spot { column: 3, row: 4 }, Spot { column: 9, row: 6 }]
   found = cheapest_words(rods, paid) else []
   expect Bolt.of(paid.words + found).spent() == plain_least(rods, paid, 31)
+  expect Bolt.of(paid.words + found).spent() == paid.spent() + least_by_alphabet(rods, paid.words)
+}
+
+fn shared_letters(a: Str, b: Str) -> Int {
+  var shared = 0
+  while shared < min(a.size, b.size) and a[shared] == b[shared] { shared += 1 }
+  shared
+}
+
+const out_of_reach = 99
+
+// The least that each set of rods costs, if this word is the last to be chosen.
+data Ending { word: Text, costs: List<Int> }
+
+// Finds the least cost another way, with no tree and no Bolt, and fast enough for every storm. In
+// alphabetical order, a word pays for what neither the one before it nor a paid word shares.
+pub fn least_by_alphabet(rods: [Spot], paid: [Text]) -> Int {
+  sets = 1 << rods.size
+  no_words = List.filled_by(sets, set => if set == 0 { 0 } else { out_of_reach })
+  var endings: List<Ending> = [Ending { word: "", costs: no_words }]
+  for word in words.all {
+    rod = rods.find(spot_after(word)) else continue
+    free = paid.map(other => shared_letters(word, other)).max() else 0
+    var costs = List.filled(sets, out_of_reach)
+    for earlier in endings {
+      price = word.size - max(free, shared_letters(word, earlier.word))
+      for set, cost in earlier.costs {
+        edit least = costs[set | (1 << rod)]
+        least = min(least, cost + price)
+      }
+    }
+
+    endings.push(Ending { word, costs })
+  }
+
+  endings.map(ending => ending.costs[sets - 1]).min() else out_of_reach
+}
+
+test "no words in the list can win any storm for less than its three-star cost" {
+  set_time_limit(120s)
+  made = storm_numbered(each(1..=storm_count))
+  expect made.answer.spent() == least_by_alphabet(made.rods, [])
 }
