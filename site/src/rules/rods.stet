@@ -2,6 +2,7 @@
 import ./game { Game }
 import ./path { Spot, spot_after }
 import ./solver
+import ./words
 
 // From left to right.
 pub table Tower | title: Str {
@@ -15,6 +16,11 @@ pub table Tower | title: Str {
 pub data Rod { key tower: Tower, spot: Spot, word: Text? }
 
 pub fn rods_of(game: Game) -> List<Rod> {
+  claim result.size == game.storm.rods.size
+  claim every i, rod in result {
+    Int(rod.tower) == i and rod.spot == game.storm.rods[i] and rod.word == game.word_at(rod.spot)
+  }
+
   Tower.all.map(tower => {
     spot = game.storm.rods[Int(tower)]
     Rod { tower, spot, word: game.word_at(spot) }
@@ -23,11 +29,22 @@ pub fn rods_of(game: Game) -> List<Rod> {
 
 // Whether this rod is still needed, and a listed word that begins with these letters ends on it.
 pub fn Rod.is_open_to(self, typed: Str) -> Bool {
+  claim result
+    == (@word is none
+      and any word in words.all { word.starts_with(typed) and spot_after(word) == @spot })
+
   @word is none and solver.words_ending_at(@spot).any(word => word.starts_with(typed))
 }
 
 // The words that no rod needs: those that end in the air, or where an earlier word does.
 pub fn stray_words(game: Game) -> List<Text> {
+  // Every word that costs charge is either on a rod or here, so the player can always remove it.
+  claim every word: Text {
+    result.has(word)
+      == (game.bolt.words.has(word)
+        and not any rod in game.storm.rods { game.word_at(rod) == word })
+  }
+
   rods = rods_of(game)
   game.bolt.words.filter(word => not rods.any(rod => rod.word == word))
 }

@@ -5,9 +5,25 @@ import ./path { Spot, spot_after }
 import ./words
 
 // The listed words that end on each spot, in alphabetical order.
-const words_by_spot: Map<Spot, List<Text>> = words.all.group_by(word => spot_after(word))
+type Index { by_spot: Map<Spot, List<Text>> }
+  claim every word in words.all { @by_spot.has(spot_after(word)) }
+  claim every spot, group in @by_spot {
+    group == words.all.filter(word => spot_after(word) == spot)
+  }
 
-pub fn words_ending_at(spot: Spot) -> [Text] { words_by_spot.get(spot) else [] }
+fn Index.new() -> Index {
+  Index { by_spot: words.all.group_by(word => spot_after(word)) }
+}
+
+const index = Index()
+
+pub fn words_ending_at(spot: Spot) -> [Text] {
+  claim every word: Text {
+    result.has(word) == (words.is_listed(word) and spot_after(word) == spot)
+  }
+
+  index.by_spot.get(spot) else []
+}
 
 // A word that ends on a rod. A set of rods is an Int with a bit for each, and this has one bit.
 data Candidate { word: Text, rods: Int }
