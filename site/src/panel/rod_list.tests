@@ -18,6 +18,7 @@ test "a shared trunk is paid for once, and stays until its last word goes" {
   set_time_limit(120s)
   tab = open_game()
   play_words(tab, "storm stork")
+  expect message(tab) == "Added STORK for 1 charge. Fork from the bolt to reach another rod."
   expect charge(tab) == "13 charge left 6 of 19 spent"
   expect tab.texts(css(".remove")) == ["+1", "+1"] and tab.texts(css(".own")) == ["M", "K"]
   tab.click("Remove STORM")
@@ -59,4 +60,13 @@ test "a played word can be retyped, to fork from it" {
   tab.click("Retype STORM")
   for key in ["backspace", "k", "enter"] { tab.press(key) }
   expect words_played(tab) == ["STORM", "STORK"]
+}
+
+test "a rod keeps its earliest word through a reload" {
+  set_time_limit(120s)
+  tab = open_game()
+  play_words(tab, "start stare")
+  tab.reload()
+  expect tab.texts(css(".struck .tiles")) == ["S T A R T"]
+  expect tab.texts(css(".stray .tiles")) == ["S T A R E"]
 }

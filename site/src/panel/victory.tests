@@ -46,3 +46,15 @@ test "the sky doesn't flash for someone who asks for less motion" {
     expect sky_light(tab) < 90
   }
 }
+
+test "the last storm saves the stars that it shows, and leads to no other" {
+  set_time_limit(120s)
+  tab = open_game("/?storm=100")
+  play_words(tab, "barn barge barb bale blob bloody")
+  expect tab.has_text(css(".victory"), "You spent 15 charge. It can be done for 14,")
+  expect tab.name_of(css(".victory .stars")) == "2 of 3 stars"
+  expect tab.texts(css(".victory button")) == ["Flash again", "Copy result"]
+  tab.reload()
+  tab.click("Storm 100")
+  expect tab.is_visible("Storm 100, 2 stars") and tab.is_visible("Storm 1, 0 stars")
+}

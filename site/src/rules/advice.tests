@@ -15,3 +15,4 @@ expect said(["STORM"], "STORK") == "STORK reaches the Castle for 1 charge. Press
 expect said(["STORM"], "STORM") == "STORM is already in the bolt."
 expect said(["STARE"], "START") == "START ends on the Lighthouse, as STARE does already."
 expect said(["BREEZE", "CLOUDY", "FLASH"], "RAIN") == "RAIN needs 4 charge, and you have 2."
+expect said(["BREEZE", "CLOUDY", "STORM"], "STICKY") == "STICKY needs 4 charge, and you have 2."
