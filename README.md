@@ -21,8 +21,8 @@ It's written in Stet, whose pages are experimental. It has only been tried in Ch
 - **Spend less for more stars.** The cheapest bolt earns three, and one within 2 of it earns two.
   Hints cost no stars, but your result says how many you took.
 
-There are 100 storms, which leave less and less charge to spare. `?storm=12` links to one. Your
-browser keeps each one's words and stars. If your device asks for less motion, nothing flashes.
+There are 100 storms, whose charge to spare falls in steps from 5 to 2. `?storm=12` links to one.
+Your browser keeps each one's words and stars. If your device asks for less motion, nothing flashes.
 
 ## The rules that it keeps
 
@@ -30,22 +30,39 @@ These are **proved**, for every call that returns. The files are in site/src/rul
 
 | Rule | Where |
 |-|-|
-| The charge spent is the number of distinct beginnings of the bolt's words. | `Bolt` |
+| The charge spent is the number of distinct beginnings of the bolt's words. | `Bolt`, `the_charge_counts_beginnings` |
 | Each of a storm's five rods stands where a listed word ends, and the charge covers those words together. Playing them wins. | `Storm`, `every_storm_can_be_won` |
-| Removing a word removes only that word. Every other keeps its whole path, and its rod. | `Bolt.remove`, `Game.take_back` |
-| A game has only listed words, and never spends more than its charge. | `Game` |
+| Removing a word removes only that word. Every other keeps its whole path and its rod, and the storm stays the same. | `Bolt.remove`, `Game.take_back` |
+| A word costs 1 for each of its beginnings that the bolt lacks, and playing it takes just that. | `Bolt.cost_of`, `Game.play` |
+| A word's refund is 1 for each segment that no other word uses, and removing it gives back just that. Straight after it's played, that's what it cost. | `Bolt.refund_for`, `Game.take_back`, `a_refund_matches_the_cost` |
+| A game has only listed words, none of them twice, and never spends more than its charge. A word is refused only for one of those reasons. | `Game`, `Game.refusal` |
 | A game is won exactly when a word ends on every rod. | `Game.is_won` |
+| The rods stand from left to right, at least `rod_gap` (3) columns apart, so no word reaches two. | `Storm`, `no_word_reaches_two_rods` |
+| A later storm never has more charge to spare than an earlier one, and each has at least 2. That's counted from its known words, which are only tested to be the cheapest. | `spare_charge_never_rises` |
 | A letter moves the bolt down one row, and sideways by its own bend, whatever came before it. | `a_letter_moves_by_its_bend` |
-| Rebuilding a game from its words, as the page does after each move, loses none of them. | `replaying_loses_no_word` |
-| Recording a move never takes away a star. | `Progress.record` |
+| A rod's word is the earliest in the bolt that ends on it, and every other word is a stray. | `Game.word_at`, `rods_of`, `stray_words` |
+| A rod is open to some letters exactly when it has no word, and a listed word that begins with them ends on it. | `Rod.is_open_to` |
+| Rebuilding a game from its words, as the page does after each move, gives the same words in the same order, for the same charge. | `replaying_changes_nothing` |
+| Only a win earns stars: three if it costs no more than the storm's known words, two if it's within 2 of them, and otherwise one. A storm keeps the most that it has earned. | `Progress.record` |
+| Recording a move keeps its words, and changes no hints and no other storm. Counting a hint adds 1 to that storm's hints, and changes nothing else. | `Progress.record`, `Progress.count_hint` |
+
+The proofs stop at the edge of rules/. They don't say that the page passes these functions the right
+storm and word, or that it draws and saves their answers. Saved words are played again under the
+rules, but saved stars and hints are only checked, as they're read, to be in range.
 
 These are **only tested**:
 
-- That each of the 100 storms gets made, and that its three-star bolt really is the cheapest. The
-  search is compared with one that tries every choice, in ten cases.
-- That following the hints wins from any position, and the warning that a bolt can't be finished.
-- All that the page shows and does: the bends on the keys, the meter, the refunds, the messages,
-  which rods glow, where the bolt is drawn, the flash, saving, two tabs at once and a phone's layout.
+- That each of the 100 storms gets made, with the rods, charge and least cost that are on record in
+  rules/published_storms.txt, and that a saved game still wins it. With `stet test --scripts`, that
+  runs as JavaScript too.
+- That no listed words can win a storm for less than its three-star cost. All 100 are checked by a
+  second method, which shares only the list and the bends with the search that made them. The two
+  are compared with one that tries every choice, in ten cases.
+- That following the hints wins, and that the warning that a bolt can't be finished comes just when
+  the second method says so. Both are tried on generated positions.
+- All that the page shows and does: the bends on the keys, the meter, the costs and refunds that it
+  prints, the messages, that the open rods glow, where the bolt is drawn, the flash, saving, two tabs
+  at once and a phone's layout.
 
 The scenery has mostly been checked by eye. The sounds run in the tests, but nobody has heard them.
 
@@ -58,8 +75,10 @@ The scenery has mostly been checked by eye. The sounds run in the tests, but nob
 | sky/ | The canvas. picture.stet draws one frame, from back to front. |
 | panel/ | The keyboard, the lists and the dialogs. |
 
-The storms are worked out from the word list and the bends, so a change to either changes them.
-Saved words that no longer fit are then left out.
+The storms are worked out from the word list and the bends, so a change to either can change them.
+Players' saved games and links rely on them, so if a change fails the test of the published storms,
+undo it, and leave the record alone. A word that no storm depends on can be taken out of the list
+without failing that test, and is then left out of any saved game that has it.
 
 It uses Stet's look, icons, dialog and toasts. It leaves three parts that might have fitted:
 

@@ -114,6 +114,12 @@ pub fn beginnings(word: Str) -> List<Text> {
   found
 }
 
+// The other claims take `spent` as given, so this ties it to the brief.
+pub proof fn the_charge_counts_beginnings(bolt: Bolt) {
+  claim bolt.spent()
+    == bolt.segments.keys().count(it => any word in bolt.words { is_beginning_of(it, word) })
+}
+
 // Adding a word and removing it again neither wastes charge nor makes any.
 pub proof fn a_refund_matches_the_cost(before: Bolt, word: Text, after: Bolt) {
   require not before.words.has(word) and after.words == before.words + [word]
@@ -122,8 +128,9 @@ pub proof fn a_refund_matches_the_cost(before: Bolt, word: Text, after: Bolt) {
 
   bought = beginnings(word).filter(it => not before.segments.has(it))
   freed = after.segments.keys().filter(it => not after.is_shared(it, word))
-  prove every it in bought { freed.has(it) }
-  prove every it in freed { bought.has(it) }
+
+  // These are the same segments, so there are as many of each.
+  prove (every it in bought { freed.has(it) }) and (every it in freed { bought.has(it) })
   pigeonhole(bought, it => it, freed)
   pigeonhole(freed, it => it, bought)
 }
