@@ -1,5 +1,7 @@
-import test_tabs { css, wait }
+import json
+import test_tabs { BrowserTab, css, wait }
 import ./player { charge, message, open_game, play_words, press_keys, words_played }
+import ./rules/progress { Attempt }
 import ./rules/published
 
 with test_tabs
@@ -72,6 +74,22 @@ test "two tabs grow the same bolt, and draw on the same charge" {
   play_words(second, "stork")
   expect words_played(first) == ["STORM", "STORK", "BREEZE", "CLOUDY"]
   expect charge(second) == "1 charge left 18 of 19 spent"
+}
+
+// Saves the first storm's words as another tab would, while this one is frozen and doesn't hear.
+fn save_unheard(tab: BrowserTab, words: [Text]) {
+  var elsewhere = Progress {}
+  elsewhere.attempts[1] = Attempt { words }
+  tab.store(:local, "progress", json.encode(elsewhere), is_heard: false)
+}
+
+test "a tab that missed another's words doesn't erase them with its own" {
+  set_time_limit(120s)
+  tab = open_game()
+  save_unheard(tab, ["STORM", "STORK"])
+  play_words(tab, "stow")
+  tab.reload()
+  expect words_played(tab) == ["STOW", "STORM", "STORK"]
 }
 
 test "the game goes on when nothing can be saved" {
