@@ -22,7 +22,19 @@ spec fn stars_due(game: Game) -> Int {
   if game.is_won() { 1 + Int(spent <= least + 2) + Int(spent <= least) } else { 0 }
 }
 
+// A move adds at most one word, or takes one out.
+spec fn is_one_move(before: [Text], after: [Text]) -> Bool {
+  after == before or any word: Text {
+    after == before + [word] or after == before.filter(it => it != word)
+  }
+}
+
 pub fn Progress.record(edit self, number: StormNumber, game: Game) {
+  // It's one move on from the saved words, so it erases none that the player hadn't seen.
+  proved require if Game.after(game.storm, @attempt(number).words) returns saved {
+    is_one_move(saved.bolt.words, game.bolt.words)
+  }
+
   claim @attempt(number).words == game.bolt.words and @latest == number
 
   // Only a win earns stars, and a storm keeps the most that it has earned.
