@@ -57,10 +57,8 @@ pub fn go_to(chosen: StormNumber) {
   router.replace("?storm={chosen}")
 }
 
-// Saves a move, and says what it did and what to do next.
-fn finish_move(changed: Game, receipt: Str) {
-  current = @number
-  @saved.change(it => it.record(current, changed))
+// Says what a move did, and what to do next.
+fn report_move(receipt: Str) {
   @reply = Advice { text: "{receipt} {@next_step.text}", tone: @next_step.tone }
 }
 
@@ -80,10 +78,10 @@ pub fn erase_letter() { retype(copy @field.first_bytes(max(@field.size - 1, 0)))
 pub fn submit() {
   word = copy @typed
   if word.is_empty() { return }
-  var changed = copy @game
-  if changed.play(word) {
+  (current, puzzle) = (@number, @storm)
+  if @saved.change(it => it.play(current, puzzle, word)) is some(cost) {
     @field = ""
-    finish_move(changed, "Added {word} for {@game.bolt.cost_of(word)} charge.")
+    report_move("Added {word} for {cost} charge.")
     make_sound(if @game.is_won() { :thunder } else { :crackle })
   } else {
     @reply = advice.on_refused(@game, word)
@@ -91,9 +89,9 @@ pub fn submit() {
 }
 
 pub fn take_back(word: Str) {
-  var changed = copy @game
-  changed.take_back(word)
-  finish_move(changed, "Removed {word}, and got {@game.bolt.refund_for(word)} charge back.")
+  (current, puzzle) = (@number, @storm)
+  refund = @saved.change(it => it.take_back(current, puzzle, word))
+  report_move("Removed {word}, and got {refund} charge back.")
 }
 
 // A hint is counted only if it tells the player something new.

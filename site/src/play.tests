@@ -92,6 +92,21 @@ test "a tab that missed another's words doesn't erase them with its own" {
   expect words_played(tab) == ["STOW", "STORM", "STORK"]
 }
 
+test "a tab that missed another's words quotes, refuses and removes by what's saved" {
+  set_time_limit(120s)
+  tab = open_game()
+  save_unheard(tab, ["STORM"])
+  play_words(tab, "stow")
+  expect message(tab).starts_with("Added STOW for 1 charge.")
+  save_unheard(tab, ["STORM", "STOW", "STORK"])
+  tab.click("Remove STORM")
+  expect message(tab).starts_with("Removed STORM, and got 1 charge back.")
+  expect words_played(tab) == ["STOW", "STORK"]
+  save_unheard(tab, ["STORM", "BREEZE", "CLOUDY"])
+  play_words(tab, "rain")
+  expect message(tab) == "RAIN needs 4 charge, and you have 2."
+}
+
 test "the game goes on when nothing can be saved" {
   set_time_limit(120s)
   tab = open_game()

@@ -4,6 +4,7 @@ import json { Json }
 import ./game { Game }
 import ./score { rate }
 import ./season { StormNumber }
+import ./storm { Storm }
 
 type StarCount = Int where 0 <= it <= 3
 
@@ -16,6 +17,48 @@ pub Progress is Json
 
 pub fn Progress.attempt(self, number: Int) -> Attempt { @attempts.get(number) else Attempt {} }
 
+// A move in one storm costs no stars, and changes no hints and no other storm.
+spec fn keeps_the_rest(before: Progress, after: Progress, number: Int) -> Bool {
+  after.attempt(number).stars >= before.attempt(number).stars
+    and after.attempt(number).hints == before.attempt(number).hints
+    and every other: Int {
+      other == number or after.attempt(other) == before.attempt(other)
+    }
+}
+
+// Plays a word on the saved bolt, and returns its cost, or none if it's refused.
+pub fn Progress.play(edit self, number: StormNumber, storm: Storm, word: Str) -> Int? {
+  claim keeps_the_rest(old self, self, number)
+  claim if Game.after(storm, (old self).attempt(number).words) returns saved {
+    if saved.refusal(word) is none {
+      result == saved.bolt.cost_of(word) and @attempt(number).words == saved.bolt.words + [word]
+    } else {
+      result is none and identical(self, old self)
+    }
+  }
+
+  var game = Game.after(storm, @attempt(number).words)
+  cost = game.bolt.cost_of(word)
+  if not game.play(word) { return none }
+  @record(number, game)
+  cost
+}
+
+// Takes a word out of the saved bolt, and returns its refund.
+pub fn Progress.take_back(edit self, number: StormNumber, storm: Storm, word: Str) -> Int {
+  claim keeps_the_rest(old self, self, number)
+  claim if Game.after(storm, (old self).attempt(number).words) returns saved {
+    result == saved.bolt.refund_for(word)
+      and @attempt(number).words == saved.bolt.words.filter(other => other != word)
+  }
+
+  var game = Game.after(storm, @attempt(number).words)
+  refund = game.bolt.refund_for(word)
+  game.take_back(word)
+  @record(number, game)
+  refund
+}
+
 // The cheapest bolt earns three stars, one within 2 of it earns two, and any other win earns one.
 spec fn stars_due(game: Game) -> Int {
   (spent, least) = (game.bolt.spent(), game.storm.answer.spent())
@@ -24,12 +67,11 @@ spec fn stars_due(game: Game) -> Int {
 
 // A move adds at most one word, or takes one out.
 spec fn is_one_move(before: [Text], after: [Text]) -> Bool {
-  after == before or any word: Text {
-    after == before + [word] or after == before.filter(it => it != word)
-  }
+  (after.starts_with(before) and after.size <= before.size + 1)
+    or any word in before { after == before.filter(other => other != word) }
 }
 
-pub fn Progress.record(edit self, number: StormNumber, game: Game) {
+fn Progress.record(edit self, number: StormNumber, game: Game) {
   // It's one move on from the saved words, so it erases none that the player hadn't seen.
   proved require if Game.after(game.storm, @attempt(number).words) returns saved {
     is_one_move(saved.bolt.words, game.bolt.words)

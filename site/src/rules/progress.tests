@@ -1,17 +1,21 @@
 import ./season { storm_numbered }
 
-fn played(number: StormNumber, words: [Text]) -> Game { Game.after(storm_numbered(number), words) }
+fn play_all(edit progress: Progress, number: StormNumber, words: [Text]) {
+  for word in words {
+    expect progress.play(number, storm_numbered(number), word) is not none
+  }
+}
 
 const cheapest: List<Text> = ["STARE", "STOW", "STORM", "STORK", "STICKY"]
 
 fn stars_for(words: [Text]) -> Int {
   var progress = Progress {}
-  progress.record(1, played(1, words))
+  play_all(edit progress, 1, words)
   progress.attempt(1).stars
 }
 
 // These strays cost 0, 1, 2 and 3.
-expect ["STAR", "STORY", "STEM", "STEAM"].map(stray => stars_for(cheapest + [stray]))
+expect ["STAR", "STORY", "STEM", "STEAM"].map(stray => stars_for([stray] + cheapest))
   == [3, 2, 2, 1]
 
 expect stars_for([]) == 0 and stars_for(cheapest[..4]) == 0
@@ -19,10 +23,11 @@ expect stars_for([]) == 0 and stars_for(cheapest[..4]) == 0
 test "a storm keeps its best stars and its hints, whatever is played in it or in another" {
   var progress = Progress {}
   progress.count_hint(1)
-  progress.record(1, played(1, cheapest))
+  play_all(edit progress, 1, cheapest)
   progress.count_hint(1)
-  progress.record(1, played(1, ["STEAM"] + cheapest))
-  progress.record(2, played(2, ["WHEY", "WADE"]))
+  for word in cheapest { _ = progress.take_back(1, storm_numbered(1), word) }
+  play_all(edit progress, 1, ["STEAM"] + cheapest)
+  play_all(edit progress, 2, ["WHEY", "WADE"])
   progress.count_hint(3)
   expect progress.attempt(1) == Attempt { words: ["STEAM"] + cheapest, stars: 3, hints: 2 }
   expect progress.attempt(2) == Attempt { words: ["WHEY", "WADE"], stars: 0, hints: 0 }
