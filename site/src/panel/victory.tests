@@ -1,5 +1,5 @@
 import test_tabs { BrowserTab, css, wait }
-import ../player { open_game, play_words, press_keys }
+import ../player { open_game, play_words, press_keys, words_played }
 
 with test_tabs
 
@@ -57,4 +57,20 @@ test "the last storm saves the stars that it shows, and leads to no other" {
   tab.reload()
   tab.click("Storm 100")
   expect tab.is_visible("Storm 100, 2 stars") and tab.is_visible("Storm 1, 0 stars")
+}
+
+test "on a phone, a second tap on Enter doesn't undo the win" {
+  set_time_limit(120s)
+  tab = open_game()
+  tab.resize(390, 750)
+  play_words(tab, "stare stow storm stork")
+  tab.type("Your word", "sticky")
+  enter = tab.bounding_box("Enter")
+  for _ in 0..2 {
+    tab.finger_down(css("main"), enter.x + enter.width / 2.0, enter.y + enter.height / 2.0)
+    tab.finger_up()
+    wait(600ms)
+  }
+
+  expect words_played(tab) == ["STARE", "STOW", "STORM", "STORK", "STICKY"]
 }
