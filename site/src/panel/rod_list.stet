@@ -4,6 +4,7 @@ import ../play
 import ../rules/path { with_arrow }
 import ../rules/rods { Rod, stray_words }
 import ./keyboard { focus_field }
+import ./victory
 
 pub view RodList() {
   <ul class="rods" aria-label="Rods and words">
@@ -67,7 +68,7 @@ view PlayedWord(word: Str) {
       </b>
     }
   </button>
-  <button class="ghost small remove" aria-label="Remove {word}" on.click={remove(event)}>
+  <button class="ghost small remove" aria-label="Remove {word}" disabled={play.game.is_won() and not victory.is_ready} on.click={remove(event)}>
     "+{@refund}"<Icon name={icons.x}/>
   </button>
 }

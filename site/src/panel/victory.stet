@@ -11,16 +11,22 @@ live price = match play.progress.attempt(play.number).hints {
   hints => "{play.game.bolt.spent()} charge and {hints.with_noun("hint", "hints")}"
 }
 
+// A win rearranges the panel, so all of its buttons wait a moment. Otherwise a second tap on Enter
+// would land on one and skip the flash.
+pub var is_ready = false
+
+task get_ready {
+  restart on play.game.is_won()
+
+  @is_ready = false
+  if not play.game.is_won() { return }
+  await sleep(800ms)
+  @is_ready = true
+}
+
 pub view Victory() {
   live least = play.game.storm.answer.spent()
   live rating = rate(play.game.bolt.spent() - @least)
-
-  // The buttons wait a moment, or a second tap on Enter would land on one and skip the flash.
-  var is_ready = false
-  task get_ready {
-    await sleep(800ms)
-    @is_ready = true
-  }
 
   <section
     class="victory"

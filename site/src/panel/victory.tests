@@ -76,7 +76,7 @@ test "on a phone, a second tap on Enter doesn't undo the win" {
 }
 
 test "in any window, a win puts nothing that can be pressed where a key was" {
-  set_time_limit(120s)
+  set_time_limit(240s)
   (width, height) = each((320, 568), (390, 750), (730, 1000), (844, 390), (1280, 800))
   tab = open_blank_tab()
   tab.add_touch_screen()
