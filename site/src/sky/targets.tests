@@ -15,6 +15,11 @@ test "clicks on a shared badge take turns between its branches" {
   expect letters_at(laptop, bolt, "", vec2(700.0, 373.0)) is none
 }
 
+test "the third branch of a badge gets its turn" {
+  bolt = Bolt.of(["STOW", "BEST", "TREE"])
+  expect letters_at(laptop, bolt, "B", vec2(400.0, 216.0)) == "T"
+}
+
 test "on a phone, no letter is left under a badge of the row below" {
   phone = Layout { width: 390.0, height: 370.0 }
   offered = feelers(phone, Bolt.of(["SURFER", "SALT"]), "SU").map(it => it.letters)
