@@ -20,6 +20,19 @@ test "the third branch of a badge gets its turn" {
   expect letters_at(laptop, bolt, "B", vec2(400.0, 216.0)) == "T"
 }
 
+test "clicks on any badge go through all of its branches, once each" (picks: [u16; 8]) {
+  bolt = Bolt.of(picks.map(pick => words.all[Int(pick) % words.all.size]))
+  for spot, branches in bolt.segments.keys().group_by(segment => spot_after(segment)) {
+    var typed = "", picked = List<Text>()
+    for _ in branches {
+      typed = letters_at(laptop, bolt, typed, laptop.point(spot)) else ""
+      picked.push(typed)
+    }
+
+    expect picked.sorted() == branches.sorted()
+  }
+}
+
 test "on a phone, no letter is left under a badge of the row below" {
   phone = Layout { width: 390.0, height: 370.0 }
   offered = feelers(phone, Bolt.of(["SURFER", "SALT"]), "SU").map(it => it.letters)
