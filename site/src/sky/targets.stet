@@ -34,9 +34,11 @@ pub fn letters_at(layout: Layout, bolt: Bolt, typed: Str, click: Point) -> Text?
   })
 
   targets = badges + feelers(layout, bolt, typed)
-
-  // Where two branches share a badge, a second click picks the other.
-  nearest = try targets.min_by(it => ((it.point - click).length().sort_key(), it.letters == typed))
+  nearest = try targets.min_by(it => (it.point - click).length().sort_key())
   if (nearest.point - click).length() > 2.0 * layout.badge_radius() { return none }
-  nearest.letters
+
+  // Where branches share a badge, each click picks the next.
+  branches = Set.of(targets.filter(it => it.point == nearest.point).map(it => it.letters)).keys()
+  current = branches.find(typed) else return nearest.letters
+  branches[(current + 1) % branches.size]
 }
