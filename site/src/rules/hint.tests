@@ -14,6 +14,12 @@ expect next_hint(first_storm(all_but_mast + ["STICKY"]), "") is none
 expect can_finish(first_storm(["STORM", "FLASH"]))
 expect next_hint(first_storm(all_but_mast + ["BREEZE"]), "") == :remove("BREEZE")
 
+test "a hint doesn't ask for the one good word back" {
+  game = Game.after(storm_numbered(46), ["CHAT", "OCCUPY", "OBJECT"])
+  expect game.storm.answer.words.has("CHAT")
+  expect next_hint(game, "") == :remove("OCCUPY")
+}
+
 test "following the hints wins from any position" (number: StormNumber, picks: List<u16>) {
   set_time_limit(120s)
   var game =
