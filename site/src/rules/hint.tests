@@ -1,4 +1,4 @@
-import ./season { StormNumber, storm_numbered }
+import ./season { StormNumber, storm_count, storm_numbered }
 import ./words
 
 fn first_storm(played: [Text]) -> Game { Game.after(storm_numbered(1), played) }
@@ -18,6 +18,27 @@ test "a hint doesn't ask for the one good word back" {
   game = Game.after(storm_numbered(46), ["CHAT", "OCCUPY", "OBJECT"])
   expect game.storm.answer.words.has("CHAT")
   expect next_hint(game, "") == :remove("OCCUPY")
+}
+
+test "the hints ask for no word back that the player could have kept" {
+  set_time_limit(240s)
+  made = storm_numbered(each(1..=storm_count))
+
+  // The player finds one of the storm's own words, and then goes down another trunk.
+  for i, trunk in ["A", "F", "G", "O", "R"] {
+    others = made.rods.filter_map(
+      rod => solver.words_ending_at(rod).first_where(word => word.starts_with(trunk))
+    )
+    var game = Game.after(made, [made.answer.words[i]] + others), removed = List<Text>()
+    while next_hint(game, "") is some(:remove(word)) {
+      game.take_back(word)
+      removed.push(word)
+    }
+
+    for word in removed {
+      expect not can_finish(Game.after(made, game.bolt.words + [word]))
+    }
+  }
 }
 
 test "following the hints wins from any position" (number: StormNumber, picks: List<u16>) {
