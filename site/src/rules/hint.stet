@@ -18,12 +18,30 @@ pub fn can_finish(game: Game) -> Bool { least_total(game) <= game.storm.charge }
 
 // Gives away one letter more than the player has typed or paid for. It's none once the game is won.
 pub fn next_hint(game: Game, typed: Str) -> Hint? {
-  if not can_finish(game) { return :remove(try costliest_word(game)) }
+  if not can_finish(game) { return :remove(word_to_remove(game)) }
   goal =
     try finishing_words(game).max_by(word => beginnings(word).count(it => typed.starts_with(it)))
   step =
     beginnings(goal).first_where(it => not typed.starts_with(it) and not game.bolt.segments.has(it))
   :type_letters(step else goal)
+}
+
+// Takes out the costliest words until the rest can be finished, and then puts back those that still
+// fit. Two bad words can share their cost, so the first to be taken out may have been a good one.
+fn word_to_remove(stuck: Game) -> Text {
+  var game = copy stuck, removed = List<Text>()
+  while not can_finish(game) {
+    word = costliest_word(game) else panic("an empty bolt can be finished")
+    game.take_back(word)
+    removed.push(word)
+  }
+
+  for word in removed {
+    _ = game.play(word)
+    if not can_finish(game) { return word }
+  }
+
+  panic("the whole bolt can't be finished")
 }
 
 // The word without which the rods can be reached most cheaply.
