@@ -10,6 +10,9 @@ expect next_hint(first_storm(all_but_mast), "RAIN") == :type_letters("STI")
 expect next_hint(first_storm(all_but_mast), "STI") == :type_letters("STIC")
 expect next_hint(first_storm(all_but_mast + ["STICKY"]), "") is none
 
+// START is as good as STARE, which is the word that the search finds.
+expect next_hint(first_storm([]), "START") == :type_letters("START")
+
 // The first storm has 5 to spare, and neither FLASH nor BREEZE is any help.
 expect can_finish(first_storm(["STORM", "FLASH"]))
 expect next_hint(first_storm(all_but_mast + ["BREEZE"]), "") == :remove("BREEZE")
