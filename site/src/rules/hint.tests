@@ -1,3 +1,4 @@
+import ./path { spot_after }
 import ./season { StormNumber, storm_count, storm_numbered }
 import ./words
 
@@ -41,6 +42,25 @@ test "the hints ask for no word back that the player could have kept" {
     for word in removed {
       expect not can_finish(Game.after(made, game.bolt.words + [word]))
     }
+  }
+}
+
+test "a hint keeps the typed letters just when a cheapest finish has them" {
+  set_time_limit(240s)
+  made = storm_numbered(each(1, 2, 30, 100))
+  game = Game.after(made, made.answer.words[..each(0, 3)])
+  least = least_total(game)
+  needed = made.rods.filter(rod => not game.reaches(rod))
+  nearby = words.starting_with(made.answer.words[0].first_bytes(1))
+    .filter(word => needed.has(spot_after(word)))
+  best = nearby.filter(word => {
+    played = game.bolt.words + [word]
+    Bolt.of(played).spent() + solver.least_by_alphabet(made.rods, played) == least
+  })
+
+  for typed in Bolt.of(nearby).segments {
+    some(:type_letters(letters)) = next_hint(game, typed) else panic("this bolt can be finished")
+    expect letters.starts_with(typed) == best.any(word => word.starts_with(typed))
   }
 }
 
