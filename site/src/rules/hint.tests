@@ -1,6 +1,4 @@
-import ./path { spot_after }
 import ./season { StormNumber, storm_count, storm_numbered }
-import ./words
 
 fn first_storm(played: [Text]) -> Game { Game.after(storm_numbered(1), played) }
 
