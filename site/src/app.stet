@@ -7,6 +7,9 @@ import ./panel/victory { Victory }
 import ./panel/word_list { WordList }
 import ./play
 import ./sky/scene { Sky }
+import ./sound { Speaker, WebAudio }
+
+with Speaker = WebAudio {}
 
 view Page() {
   <main class="game dark" on.keydown={hear_key(event)}>

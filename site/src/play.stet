@@ -8,7 +8,7 @@ import ./rules/progress { Progress }
 import ./rules/rods { rods_of }
 import ./rules/season { StormNumber, storm_numbered }
 import ./rules/words
-import ./sound { Sound }
+import ./sound { Sound, Speaker }
 
 // This is more than any word has, so that a longer word isn't quietly cut down to a listed one.
 const most_letters = 10
@@ -123,5 +123,5 @@ pub fn flash_again() {
 pub fn toggle_mute() { @muting.set(not @is_muted) }
 
 fn make_sound(wanted: Sound) {
-  if not @is_muted { sound.play(wanted) }
+  if not @is_muted { Speaker.play(wanted) }
 }

@@ -14,7 +14,18 @@ fn speaker() -> AudioContext? {
 
 pub type Sound = letters(Text) | crackle | thunder
 
-pub fn play(sound: Sound) {
+// This is a port so that a test can listen.
+pub port Speaker {
+  play(sound: Sound)
+}
+
+pub data WebAudio {}
+
+pub WebAudio is Speaker {
+  fn play(self, sound: Sound) { synthesize(sound) }
+}
+
+fn synthesize(sound: Sound) {
   context = speaker() else return
   match sound {
     :letters(typed) => tick(context, spot_after(typed).column)
