@@ -1,6 +1,8 @@
 import test_tabs { wait }
 import ./player { open_game, play_words }
 
+with test_tabs, Speaker = FakeSpeaker {}
+
 // Here no sound ever dies away by itself.
 type FakeSpeaker { sounding: List<Sound> = [] }
 
@@ -8,7 +10,7 @@ FakeSpeaker is Speaker {
   fn play(edit self, sound: Sound) { @sounding.push(sound) }
 }
 
-test "Mute stops the thunder that's rolling" with test_tabs, Speaker = FakeSpeaker {} {
+test "Mute stops the thunder that's rolling" {
   set_time_limit(120s)
   tab = open_game()
   play_words(tab, "stare stow storm stork sticky")
@@ -16,4 +18,39 @@ test "Mute stops the thunder that's rolling" with test_tabs, Speaker = FakeSpeak
   expect Speaker.sounding.last() == :thunder
   tab.click("Mute")
   expect Speaker.sounding.is_empty()
+}
+
+type Step = encore | win_again | toggle_mute | mute_elsewhere
+
+test "nothing sounds while muted, and thunder never piles up" {
+  set_time_limit(120s)
+  tab = open_game()
+  play_words(tab, "stare stow storm stork sticky")
+  for step in [
+    Step.encore,
+    :encore,
+    :win_again,
+    :mute_elsewhere,
+    :encore,
+    :win_again,
+    :toggle_mute,
+    :encore,
+    :toggle_mute,
+  ] {
+    match step {
+      :encore => tab.click("Flash again")
+      :win_again => {
+        tab.click("Remove STOW")
+        play_words(tab, "stow")
+      }
+      :toggle_mute => tab.click("Mute")
+      :mute_elsewhere => tab.store(:local, "muted", "true")
+    }
+
+    if tab.attribute("Mute", "aria-pressed") == "true" or step == :toggle_mute {
+      expect Speaker.sounding.is_empty()
+    } else {
+      expect Speaker.sounding.count(sound => sound == :thunder) == 1
+    }
+  }
 }
