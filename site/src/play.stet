@@ -122,6 +122,17 @@ pub fn flash_again() {
 
 pub fn toggle_mute() { @muting.set(not @is_muted) }
 
+// Another tab can mute this one too.
+task fall_silent {
+  run while @is_muted
+
+  Speaker.silence()
+}
+
 fn make_sound(wanted: Sound) {
-  if not @is_muted { Speaker.play(wanted) }
+  if @is_muted { return }
+
+  // Thunder lasts for seconds, and would get louder with each one on top.
+  if wanted == :thunder { Speaker.silence() }
+  Speaker.play(wanted)
 }

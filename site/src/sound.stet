@@ -7,9 +7,23 @@ import ./sky/flash { hush_seconds }
 // A browser allows sound only after a click or a key press, so this is made for the first one.
 var audio: AudioContext? = none
 
-fn speaker() -> AudioContext? {
+fn audio_context() -> AudioContext? {
   if @audio is none and window.supports("AudioContext") { @audio = AudioContext() }
   @audio
+}
+
+// Every sound passes through this, so that they can all be cut off.
+var mixer: GainNode? = none
+
+fn plug_in(context: AudioContext, source: GainNode) {
+  output = @mixer else GainNode(context)
+  @mixer = output
+  source.connect(output)
+  output.connect(context.destination)
+}
+
+fn unplug_mixer() {
+  if @mixer.take() is some(output) { output.disconnect() }
 }
 
 pub type Sound = letters(Text) | crackle | thunder
@@ -17,16 +31,18 @@ pub type Sound = letters(Text) | crackle | thunder
 // This is a port so that a test can listen.
 pub port Speaker {
   play(sound: Sound)
+  silence()
 }
 
 pub data WebAudio {}
 
 pub WebAudio is Speaker {
   fn play(self, sound: Sound) { synthesize(sound) }
+  fn silence(self) { unplug_mixer() }
 }
 
 fn synthesize(sound: Sound) {
-  context = speaker() else return
+  context = audio_context() else return
   match sound {
     :letters(typed) => tick(context, spot_after(typed).column)
     :crackle => rumble(context, delay: 0.0, seconds: 0.5, pitch: 6000.0, loudness: 0.12)
@@ -71,6 +87,6 @@ fn fade_out(context: AudioContext, start: F64, seconds: F64, loudness: F64) -> G
   volume = GainNode(context)
   volume.gain.set_value_at_time(loudness, start)
   volume.gain.exponential_ramp_to_value_at_time(0.002, start + seconds)
-  volume.connect(context.destination)
+  plug_in(context, volume)
   volume
 }

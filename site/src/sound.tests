@@ -8,6 +8,7 @@ type FakeSpeaker { sounding: List<Sound> = [] }
 
 FakeSpeaker is Speaker {
   fn play(edit self, sound: Sound) { @sounding.push(sound) }
+  fn silence(edit self) { @sounding.clear() }
 }
 
 test "Mute stops the thunder that's rolling" {
