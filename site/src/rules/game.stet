@@ -19,11 +19,21 @@ spec fn are_allowed(storm: Storm, played: [Text]) -> Bool {
     and any whole: Bolt { whole.has_all(played) and whole.spent() <= storm.charge }
 }
 
+// Whether this word is listed, and the charge covers it together with all of the bolt's.
+spec fn Game.has_room_for(self, word: Str) -> Bool {
+  words.is_listed(word) and any whole: Bolt {
+    whole.has_all(@bolt.words) and whole.words.has(word) and whole.spent() <= @storm.charge
+  }
+}
+
 // Plays the words in turn, and passes over any that's refused.
 pub fn Game.after(storm: Storm, played: [Text]) -> Game {
   claim identical(result.storm, storm)
   claim every word in result.bolt.words { played.has(word) }
   claim if are_allowed(storm, played) { result.bolt.has_all(played) }
+
+  // A word that's refused takes no other with it.
+  claim every word in played { result.bolt.words.has(word) or not result.has_room_for(word) }
 
   spec is_faultless = are_allowed(storm, played) and played.all_distinct(word => word)
   claim if is_faultless { result.bolt.words == played }
@@ -33,6 +43,10 @@ pub fn Game.after(storm: Storm, played: [Text]) -> Game {
     invariant identical(game.storm, storm)
     invariant every kept in game.bolt.words { played.has(kept) }
     invariant if are_allowed(storm, played) { game.bolt.has_all(played[..done]) }
+    invariant every seen in played[..done] {
+      game.bolt.words.has(seen) or not game.has_room_for(seen)
+    }
+
     invariant if is_faultless { game.bolt.words == played[..done] }
 
     _ = game.play(word)
