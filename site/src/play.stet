@@ -6,7 +6,7 @@ import ./rules/game { Game }
 import ./rules/hint { next_hint }
 import ./rules/progress { Progress }
 import ./rules/rods { rods_of }
-import ./rules/season { StormNumber, storm_numbered }
+import ./rules/season { Puzzle, StormNumber }
 import ./rules/words
 import ./sound { Sound, Speaker }
 
@@ -20,8 +20,8 @@ live muting = storage.slot("muted", false)
 pub live is_muted = @muting.value
 
 pub var number: StormNumber = number_in_address() else @progress.latest
-live storm = storm_numbered(@number)
-pub live game = Game.after(@storm, @progress.attempt(@number).words)
+live puzzle = Puzzle(@number)
+pub live game = Game.after(@puzzle.storm, @progress.attempt(@number).words)
 pub live rods = rods_of(@game)
 
 // The field keeps its letters in the case that they were typed in, so that its caret stays put.
@@ -78,8 +78,8 @@ pub fn erase_letter() { retype(copy @field.first_bytes(max(@field.size - 1, 0)))
 pub fn submit() {
   word = copy @typed
   if word.is_empty() { return }
-  (current, puzzle) = (@number, @storm)
-  if @saved.change(it => it.play(current, puzzle, word)) is some(cost) {
+  current = @puzzle
+  if @saved.change(it => it.play(current, word)) is some(cost) {
     @field = ""
     report_move("Added {word} for {cost} charge.")
     make_sound(if @game.is_won() { :thunder } else { :crackle })
@@ -89,8 +89,8 @@ pub fn submit() {
 }
 
 pub fn take_back(word: Str) {
-  (current, puzzle) = (@number, @storm)
-  refund = @saved.change(it => it.take_back(current, puzzle, word))
+  current = @puzzle
+  refund = @saved.change(it => it.take_back(current, word))
   report_move("Removed {word}, and got {refund} charge back.")
 }
 

@@ -23,6 +23,16 @@ test "each storm keeps its own words, through a reload and a later visit" {
   expect words_played(tab) == ["STORM"]
 }
 
+test "a word, a removal and a hint are each saved under the storm that's showing" {
+  set_time_limit(120s)
+  tab = open_game("/?storm=2")
+  play_words(tab, "wheat whey")
+  tab.click("Remove WHEAT")
+  tab.click("Hint")
+  expect tab.stored(:local, "progress")
+    == `{"latest":2,"attempts":[[2,{"words":["WHEY"],"stars":0,"hints":1}]]}`
+}
+
 test "a win can be shared, leads on to the next storm, and keeps its stars" {
   set_time_limit(120s)
   tab = open_game()

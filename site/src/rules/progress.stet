@@ -3,8 +3,7 @@
 import json { Json }
 import ./game { Game }
 import ./score { rate }
-import ./season { StormNumber }
-import ./storm { Storm }
+import ./season { Puzzle, StormNumber }
 
 type StarCount = Int where 0 <= it <= 3
 
@@ -27,35 +26,36 @@ spec fn keeps_the_rest(before: Progress, after: Progress, number: Int) -> Bool {
 }
 
 // Plays a word on the saved bolt, and returns its cost, or none if it's refused.
-pub fn Progress.play(edit self, number: StormNumber, storm: Storm, word: Str) -> Int? {
-  claim keeps_the_rest(old self, self, number)
-  claim if Game.after(storm, (old self).attempt(number).words) returns saved {
+pub fn Progress.play(edit self, puzzle: Puzzle, word: Str) -> Int? {
+  claim keeps_the_rest(old self, self, puzzle.number)
+  claim if Game.after(puzzle.storm, (old self).attempt(puzzle.number).words) returns saved {
     if saved.refusal(word) is none {
-      result == saved.bolt.cost_of(word) and @attempt(number).words == saved.bolt.words + [word]
+      result == saved.bolt.cost_of(word)
+        and @attempt(puzzle.number).words == saved.bolt.words + [word]
     } else {
       result is none and identical(self, old self)
     }
   }
 
-  var game = Game.after(storm, @attempt(number).words)
+  var game = Game.after(puzzle.storm, @attempt(puzzle.number).words)
   cost = game.bolt.cost_of(word)
   if not game.play(word) { return none }
-  @record(number, game)
+  @record(puzzle.number, game)
   cost
 }
 
 // Takes a word out of the saved bolt, and returns its refund.
-pub fn Progress.take_back(edit self, number: StormNumber, storm: Storm, word: Str) -> Int {
-  claim keeps_the_rest(old self, self, number)
-  claim if Game.after(storm, (old self).attempt(number).words) returns saved {
+pub fn Progress.take_back(edit self, puzzle: Puzzle, word: Str) -> Int {
+  claim keeps_the_rest(old self, self, puzzle.number)
+  claim if Game.after(puzzle.storm, (old self).attempt(puzzle.number).words) returns saved {
     result == saved.bolt.refund_for(word)
-      and @attempt(number).words == saved.bolt.words.filter(other => other != word)
+      and @attempt(puzzle.number).words == saved.bolt.words.filter(other => other != word)
   }
 
-  var game = Game.after(storm, @attempt(number).words)
+  var game = Game.after(puzzle.storm, @attempt(puzzle.number).words)
   refund = game.bolt.refund_for(word)
   game.take_back(word)
-  @record(number, game)
+  @record(puzzle.number, game)
   refund
 }
 

@@ -1,9 +1,5 @@
-import ./season { storm_numbered }
-
 fn play_all(edit progress: Progress, number: StormNumber, words: [Text]) {
-  for word in words {
-    expect progress.play(number, storm_numbered(number), word) is not none
-  }
+  for word in words { expect progress.play(Puzzle(number), word) is not none }
 }
 
 const cheapest: List<Text> = ["STARE", "STOW", "STORM", "STORK", "STICKY"]
@@ -25,7 +21,7 @@ test "a storm keeps its best stars and its hints, whatever is played in it or in
   progress.count_hint(1)
   play_all(edit progress, 1, cheapest)
   progress.count_hint(1)
-  for word in cheapest { _ = progress.take_back(1, storm_numbered(1), word) }
+  for word in cheapest { _ = progress.take_back(Puzzle(1), word) }
   play_all(edit progress, 1, ["STEAM"] + cheapest)
   play_all(edit progress, 2, ["WHEY", "WADE"])
   progress.count_hint(3)
