@@ -10,6 +10,22 @@ It's written in Stet, whose pages are experimental. It has only been tried in Ch
     stet test           # runs the tests, of which the page's need Chromium
     stet release        # writes the site to site/dist
 
+## Questions for the owner
+
+The spec doesn't settle these.
+
+- **Should one damaged entry cost the whole save?** If any of it can't be read, such as a storm with 4
+  stars, every storm starts afresh and the player isn't told. The old text is kept under
+  `progress.unread`. Only a hand edit or another version of the page could cause that. The page
+  could instead say so, and keep the storms that it can read.
+- **Must saved stars have been earned?** Stars and hints that are edited by hand are believed, if
+  they're in range. To check stars, the page would have to save each storm's best bolt too.
+- **Should a save outlast a browser's crash?** Stet's guide says that this storage can lose the last
+  minute, or one of two moves that tabs make within milliseconds. It has a sturdier kind, to which
+  players' saves would have to be moved.
+- **Should a rod glow when its word is too costly?** It does now, since the glow only looks at the
+  spelling. Dimming it would tell the player more for free.
+
 ## How to play
 
 - **Type a word and press Enter.** Each letter drops the bolt by a row, and bends it by the amount on
@@ -17,7 +33,7 @@ It's written in Stet, whose pages are experimental. It has only been tried in Ch
 - **End it on the tip of a rod.** Passing through isn't enough. A rod glows for as long as your
   letters can lead to it, and typing is free. A word that misses can be played, and still costs.
 - **Share trunks.** STORM costs 5, and STORK then costs 1. Click a letter of the bolt to fork from
-  there, or remove a word to get its own letters back.
+  there, and again for the next branch if several cross. Remove a word to get its own letters back.
 - **Spend less for more stars.** The cheapest bolt earns three, and one within 2 of it earns two.
   Hints cost no stars, but your result says how many you took.
 
@@ -43,12 +59,15 @@ These are **proved**, for every call that returns. The files are in site/src/rul
 | A rod's word is the earliest in the bolt that ends on it, and every other word is a stray. | `Game.word_at`, `rods_of`, `stray_words` |
 | A rod is open to some letters exactly when it has no word, and a listed word that begins with them ends on it. | `Rod.is_open_to` |
 | Rebuilding a game from its words, as the page does after each move, gives the same words in the same order, for the same charge. | `replaying_changes_nothing` |
+| A saved word is left out only if it's unlisted, or the charge can't cover it along with those that were kept. | `Game.after` |
+| A move is made on the saved words, and adds or removes just its own word. | `Progress.play`, `Progress.take_back` |
 | Only a win earns stars: three if it costs no more than the storm's known words, two if it's within 2 of them, and otherwise one. A storm keeps the most that it has earned. | `Progress.record` |
 | Recording a move keeps its words, and changes no hints and no other storm. Counting a hint adds 1 to that storm's hints, and changes nothing else. | `Progress.record`, `Progress.count_hint` |
 
 The proofs stop at the edge of rules/. They don't say that the page passes these functions the right
 storm and word, or that it draws and saves their answers. Saved words are played again under the
-rules, but saved stars and hints are only checked, as they're read, to be in range.
+rules, but saved stars and hints are only checked, as they're read, to be in range. The claims take
+the list and the table of bends as given.
 
 These are **only tested**:
 
@@ -60,11 +79,15 @@ These are **only tested**:
   are compared with one that tries every choice, in ten cases.
 - That following the hints wins, and that the warning that a bolt can't be finished comes just when
   the second method says so. Both are tried on generated positions.
+- That hints ask for no word back that could have stayed, and keep typed letters that lead to a
+  cheapest finish. Both are tried on samples.
+- That the list under the rods has just the words that begin with what's typed.
 - All that the page shows and does: the bends on the keys, the meter, the costs and refunds that it
   prints, the messages, that the open rods glow, where the bolt is drawn, the flash, saving, two tabs
   at once and a phone's layout.
 
-The scenery has mostly been checked by eye. The sounds run in the tests, but nobody has heard them.
+The scenery has mostly been checked by eye. A fake speaker tests that Mute stops every sound, and
+that each thunder stops the last. The real output was measured by hand, but nobody has heard it.
 
 ## The code
 
@@ -77,8 +100,8 @@ The scenery has mostly been checked by eye. The sounds run in the tests, but nob
 
 The storms are worked out from the word list and the bends, so a change to either can change them.
 Players' saved games and links rely on them, so if a change fails the test of the published storms,
-undo it, and leave the record alone. A word that no storm depends on can be taken out of the list
-without failing that test, and is then left out of any saved game that has it.
+undo it, and leave the record alone. No word may leave the list either, since a saved game could have
+it. rules/words.tests checks that, and says how to add one.
 
 It uses Stet's look, icons, dialog and toasts. It leaves three parts that might have fitted:
 
