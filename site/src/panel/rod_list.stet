@@ -68,7 +68,12 @@ view PlayedWord(word: Str) {
       </b>
     }
   </button>
-  <button class="ghost small remove" aria-label="Remove {word}" disabled={play.game.is_won() and not victory.is_ready} on.click={remove(event)}>
+  <button
+    class="ghost small remove"
+    aria-label="Remove {word}"
+    disabled={play.game.is_won() and not victory.is_ready}
+    on.click={remove(event)}
+  >
     "+{@refund}"<Icon name={icons.x}/>
   </button>
 }

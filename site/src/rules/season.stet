@@ -41,7 +41,9 @@ pub fn storm_numbered(number: StormNumber) -> Storm {
 // A storm and its own number, so that a move in one storm can't be saved under another's.
 pub type Puzzle { pub readonly number: StormNumber, pub readonly storm: Storm }
 
-pub fn Puzzle.new(number: StormNumber) -> Puzzle { Puzzle { number, storm: storm_numbered(number) } }
+pub fn Puzzle.new(number: StormNumber) -> Puzzle {
+  Puzzle { number, storm: storm_numbered(number) }
+}
 
 fn scatter_rods(edit dice: random.Rng) -> List<Spot> {
   leeway = 2 * farthest_column - (rod_count - 1) * rod_gap
