@@ -25,9 +25,20 @@ spec fn keeps_the_rest(before: Progress, after: Progress, number: Int) -> Bool {
     }
 }
 
+// The storm has the stars that it had, or those that its saved words earn if that's more.
+spec fn has_due_stars(before: Progress, after: Progress, puzzle: Puzzle) -> Bool {
+  (was, now) = (before.attempt(puzzle.number), after.attempt(puzzle.number))
+  any game: Game {
+    identical(game.storm, puzzle.storm)
+      and game.bolt.words == now.words
+      and now.stars == max(Int(was.stars), stars_due(game))
+  }
+}
+
 // Plays a word on the saved bolt, and returns its cost, or none if it's refused.
 pub fn Progress.play(edit self, puzzle: Puzzle, word: Str) -> Int? {
   claim keeps_the_rest(old self, self, puzzle.number)
+  claim result is none or has_due_stars(old self, self, puzzle)
   claim if Game.after(puzzle.storm, (old self).attempt(puzzle.number).words) returns saved {
     if saved.refusal(word) is none {
       result == saved.bolt.cost_of(word)
@@ -47,6 +58,7 @@ pub fn Progress.play(edit self, puzzle: Puzzle, word: Str) -> Int? {
 // Takes a word out of the saved bolt, and returns its refund.
 pub fn Progress.take_back(edit self, puzzle: Puzzle, word: Str) -> Int {
   claim keeps_the_rest(old self, self, puzzle.number)
+  claim has_due_stars(old self, self, puzzle)
   claim if Game.after(puzzle.storm, (old self).attempt(puzzle.number).words) returns saved {
     result == saved.bolt.refund_for(word)
       and @attempt(puzzle.number).words == saved.bolt.words.filter(other => other != word)
