@@ -18,20 +18,17 @@ The spec doesn't settle these.
   stars, every storm starts afresh and the player isn't told. The old text is kept under
   `progress.unread`. Only a hand edit or another version of the page could cause that. The page
   could instead say so, and keep the storms that it can read.
-- **Must saved stars have been earned?** Stars and hints that are edited by hand are believed, if
-  they're in range. To check stars, the page would have to save each storm's best bolt too.
-- **Should a save outlast a browser's crash?** Stet's guide says that this storage can lose the last
-  minute, or one of two moves that tabs make within milliseconds. It has a sturdier kind, to which
-  players' saves would have to be moved.
-- **Should a rod glow when its word is too costly?** It does now, since the glow only looks at the
-  spelling. Dimming it would tell the player more for free.
 
 ## How to play
 
 - **Type a word and press Enter.** Each letter drops the bolt by a row, and bends it by the amount on
   its key. The list has about 5,000 words of 4 to 6 letters, and leaves out most plurals.
-- **End it on the tip of a rod.** Passing through isn't enough. A rod glows for as long as your
-  letters can lead to it, and typing is free. A word that misses can be played, and still costs.
+- **End it on the tip of a rod.** Passing through isn't enough. A word that misses can be played,
+  and still costs.
+- **Scout for free.** A rod that needs a word glows for as long as your letters, or none, begin a
+  word that ends on it and that you have the charge for. Only that one word counts, so it may leave
+  too little for the other rods. If your letters aren't a word yet, and only words that cost too
+  much lead from them to a rod, the page says so.
 - **Share trunks.** STORM costs 5, and STORK then costs 1. Click a letter of the bolt to fork from
   there, and again for the next branch if several cross. Remove a word to get its own letters back.
 - **Spend less for more stars.** The cheapest bolt earns three, and one within 2 of it earns two.
@@ -39,6 +36,13 @@ The spec doesn't settle these.
 
 There are 100 storms, whose charge to spare falls in steps from 5 to 2. `?storm=12` links to one.
 Your browser keeps each one's words and stars. If your device asks for less motion, nothing flashes.
+
+## Limits
+
+- Stars and hints that are edited by hand are believed if they're in range, since nobody else is
+  cheated.
+- A browser's crash can lose the last minute of saves. By Stet's guide, this storage can also lose
+  one of two moves that tabs make within milliseconds.
 
 ## The rules that it keeps
 
