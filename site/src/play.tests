@@ -139,6 +139,18 @@ test "a player who's stuck is told so, and hints lead out of it to a win" {
   expect tab.has_text(css(".victory"), "You spent 14 charge and 2 hints,")
 }
 
+test "a hint is still given when its count can go no higher" {
+  set_time_limit(120s)
+  tab = open_game()
+  save = `{"latest":1,"attempts":[[1,{"words":["STORM"],"stars":3,"hints":72057594037927936}]]}`
+  tab.store(:local, "progress", save)
+  tab.reload()
+  tab.click("Hint")
+  expect tab.value("Your word") == "STA" and tab.stored(:local, "progress") == save
+  play_words(tab, "stare stow stork sticky")
+  expect tab.has_text(css(".victory"), "You spent 14 charge and 72,057,594,037,927,936 hints,")
+}
+
 test "muting is remembered, and Enter still adds a word that's typed afterward" {
   set_time_limit(120s)
   tab = open_game()
