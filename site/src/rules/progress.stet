@@ -113,6 +113,9 @@ fn Progress.record(edit self, number: StormNumber, game: Game) {
 }
 
 pub fn Progress.count_hint(edit self, number: StormNumber) {
+  // No save that can be read stops the player from getting a hint.
+  claim never panics
+
   spec before = (old self).attempt(number)
   claim @attempt(number).hints == before.hints + 1
 
