@@ -66,7 +66,7 @@ These are **proved**, for every call that returns. The files are in site/src/rul
 | A saved word is left out only if it's unlisted, or the charge can't cover it along with those that were kept. | `Game.after` |
 | A move is made on the saved words, and adds or removes just its own word. | `Progress.play`, `Progress.take_back` |
 | Only a win earns stars: three if it costs no more than the storm's known words, two if it's within 2 of them, and otherwise one. A storm keeps the most that it has earned. | `Progress.play`, `Progress.take_back` |
-| Recording a move keeps its words, and changes no hints and no other storm. Counting a hint adds 1 to that storm's hints, and changes nothing else. | `Progress.play`, `Progress.take_back`, `Progress.count_hint` |
+| Recording a move keeps its words, and changes no hints and no other storm. Counting a hint never panics. It adds 1 to that storm's hints, unless they're at their maximum of 2^56, and changes nothing else. | `Progress.play`, `Progress.take_back`, `Progress.count_hint` |
 
 The proofs stop at the edge of rules/. They don't say that the page passes these functions the right
 storm and word, or that it draws and saves their answers. Saved words are played again under the

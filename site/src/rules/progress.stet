@@ -7,6 +7,9 @@ import ./season { Puzzle, StormNumber }
 
 type StarCount = Int where 0 <= it <= 3
 
+// This is the largest Size.
+const most_hints = 1 << 56
+
 // `stars` is the most that the storm has ever earned.
 pub data Attempt { words: List<Text> = [], stars: StarCount = 0, hints: Size = 0 }
 pub Attempt is Json
@@ -117,7 +120,7 @@ pub fn Progress.count_hint(edit self, number: StormNumber) {
   claim never panics
 
   spec before = (old self).attempt(number)
-  claim @attempt(number).hints == before.hints + 1
+  claim @attempt(number).hints == min(before.hints + 1, most_hints)
 
   // A hint costs no stars, and nothing else changes either.
   claim @attempt(number).stars == before.stars and @attempt(number).words == before.words
@@ -127,5 +130,6 @@ pub fn Progress.count_hint(edit self, number: StormNumber) {
 
   claim @latest == old @latest
 
-  @attempts.get_or_insert(number, Attempt {}).hints += 1
+  edit attempt = @attempts.get_or_insert(number, Attempt {})
+  if attempt.hints < most_hints { attempt.hints += 1 }
 }

@@ -30,3 +30,12 @@ test "a storm keeps its best stars and its hints, whatever is played in it or in
   expect progress.attempt(3) == Attempt { words: [], stars: 0, hints: 1 }
   expect progress.latest == 2
 }
+
+test "hints are counted up to the maximum, and stay there" {
+  var progress = Progress {}
+  progress.attempts[1] = Attempt { hints: 72_057_594_037_927_935 }
+  for _ in 0..2 {
+    progress.count_hint(1)
+    expect progress.attempt(1).hints == 72_057_594_037_927_936
+  }
+}
