@@ -1,0 +1,70 @@
+import test_tabs { BrowserTab, css, role }
+import ./player { charge, open_game, play_words, words_played }
+
+with test_tabs
+
+const some_lost = "Some of your saved progress couldn't be read."
+const all_lost = "Your saved progress couldn't be read at all."
+
+const four_stars = `{"latest":1,"attempts":[`
+  + `[1,{"words":["STARE","STOW","STORM","STORK","STICKY"],"stars":3,"hints":0}],`
+  + `[2,{"words":["WHEY"],"stars":4,"hints":1}],`
+  + `[3,{"words":["BRACE"],"stars":0,"hints":2}]]}`
+
+const cut_short = `{"latest":2,"attem`
+
+fn open_save(text: Str, address: Str = "/") -> BrowserTab {
+  tab = open_game()
+  tab.store(:local, "progress", text)
+  tab.visit(address)
+  tab
+}
+
+// What a screen reader is told without asking.
+fn alert(tab: BrowserTab) -> Text { tab.texts(role(:alert)).join("") }
+
+test "one damaged entry starts afresh, and the other storms are kept" {
+  set_time_limit(120s)
+  tab = open_save(four_stars)
+  expect tab.is_visible("Storm 1") and tab.count(css(".victory")) == 1
+  expect alert(tab) == some_lost
+  tab.click("Storm 1")
+  tab.click("Storm 2, 0 stars")
+  expect words_played(tab).is_empty()
+  play_words(tab, "wheat")
+  tab.reload()
+  expect alert(tab) == "" and words_played(tab) == ["WHEAT"]
+  expect tab.stored(:local, "progress.unread") == four_stars
+  expect tab.stored(:local, "progress")
+    == `{"latest":2,"attempts":[`
+      + `[1,{"words":["STARE","STOW","STORM","STORK","STICKY"],"stars":3,"hints":0}],`
+      + `[3,{"words":["BRACE"],"stars":0,"hints":2}],`
+      + `[2,{"words":["WHEAT"],"stars":0,"hints":0}]]}`
+}
+
+test "a latest storm that can't be read is the first, and the entries are kept" {
+  set_time_limit(120s)
+  tab = open_save(`{"latest":101,"attempts":[7,[1,{"words":["STORM"],"stars":3,"hints":0}]]}`)
+  expect words_played(tab) == ["STORM"] and charge(tab) == "14 charge left 5 of 19 spent"
+  expect alert(tab) == some_lost
+  tab.click("Storm 1")
+  expect tab.is_visible("Storm 1, 3 stars")
+}
+
+test "a save that's cut short starts afresh, and its text is kept" {
+  set_time_limit(120s)
+  tab = open_save(cut_short)
+  expect tab.is_visible("Storm 1") and words_played(tab).is_empty()
+  expect alert(tab) == all_lost
+  play_words(tab, "storm")
+  expect alert(tab) == "" and tab.stored(:local, "progress.unread") == cut_short
+}
+
+test "a first visit and a sound save get no warning" {
+  set_time_limit(120s)
+  tab = open_game()
+  expect alert(tab) == ""
+  play_words(tab, "storm")
+  tab.reload()
+  expect alert(tab) == "" and tab.stored_keys(:local) == ["progress"]
+}
