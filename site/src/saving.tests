@@ -1,5 +1,7 @@
+import json
 import test_tabs { BrowserTab, css, role }
 import ./player { charge, open_game, play_words, words_played }
+import ./rules/progress { Attempt, Progress }
 
 with test_tabs
 
@@ -67,4 +69,80 @@ test "a first visit and a sound save get no warning" {
   play_words(tab, "storm")
   tab.reload()
   expect alert(tab) == "" and tab.stored_keys(:local) == ["progress"]
+}
+
+fn save_of(entries: [Text]) -> Text { `{"latest":1,"attempts":[` + entries.join(",") + "]}" }
+
+fn progress_in(tab: BrowserTab) -> Progress {
+  json.decode<Progress>(tab.stored(:local, "progress") else panic("nothing is saved"))
+}
+
+test "whichever part of whichever entry is damaged, just that entry is lost" {
+  set_time_limit(240s)
+  tab = open_game()
+  attempt = Attempt { words: ["WHEY"], stars: 2, hints: 9 }
+  for damaged in 3..=5 {
+    entry = json.encode((damaged, attempt))
+    for part in [entry, "{damaged}", json.encode(attempt), `["WHEY"]`, `"WHEY"`, "2", "9"] {
+      for junk in ["-1.5", "[true]"] {
+        text = save_of([3, 4, 5].map(number => json.encode((number, attempt))))
+          .replace(entry, entry.replace(part, junk))
+        tab.store(:local, "progress.unread", none)
+        tab.store(:local, "progress", text)
+        play_words(tab, "storm")
+        for number in 3..=5 {
+          expect progress_in(tab).attempt(number)
+            == if number == damaged { Attempt {} } else { attempt }
+        }
+
+        expect tab.stored(:local, "progress.unread") == text
+      }
+    }
+  }
+}
+
+type Arrival = at_load | heard | unheard
+type Move = word | removal | hint | other_storm
+
+test "no move loses a sound entry, however the tab came by the damaged save" {
+  set_time_limit(240s)
+  tab = open_game()
+  for arrival in Arrival.all {
+    for move in Move.all {
+      tab.store(:local, "progress", none)
+      tab.store(:local, "progress.unread", none)
+      tab.visit("/")
+      play_words(tab, "storm")
+      third = Attempt { words: ["BRACE"], stars: 1, hints: 2 }
+      text = save_of([`[1,{"words":["STORM","STOW"],"stars":2}]`, "7", json.encode((3, third))])
+      tab.store(:local, "progress", text, is_heard: arrival == :heard)
+      if arrival == :at_load { tab.reload() }
+      if arrival != :unheard {
+        expect alert(tab) == some_lost and words_played(tab) == ["STOW", "STORM"]
+      }
+
+      var first = Attempt { words: ["STORM", "STOW"], stars: 2 }
+      match move {
+        :word => {
+          play_words(tab, "stork")
+          first.words.push("STORK")
+        }
+        :removal => {
+          tab.click("Remove STORM")
+          first.words = ["STOW"]
+        }
+        :hint => {
+          tab.click("Hint")
+          first.hints = 1
+        }
+        :other_storm => {
+          tab.click("Storm 1")
+          tab.click("Storm 2, 0 stars")
+        }
+      }
+
+      expect progress_in(tab).attempt(1) == first and progress_in(tab).attempt(3) == third
+      expect alert(tab) == "" and tab.stored(:local, "progress.unread") == text
+    }
+  }
 }
