@@ -10,15 +10,6 @@ It's written in Stet, whose pages are experimental. It has only been tried in Ch
     stet test           # runs the tests, of which the page's need Chromium
     stet release        # writes the site to site/dist
 
-## Questions for the owner
-
-The spec doesn't settle these.
-
-- **Should one damaged entry cost the whole save?** If any of it can't be read, such as a storm with 4
-  stars, every storm starts afresh and the player isn't told. The old text is kept under
-  `progress.unread`. Only a hand edit or another version of the page could cause that. The page
-  could instead say so, and keep the storms that it can read.
-
 ## How to play
 
 - **Type a word and press Enter.** Each letter drops the bolt by a row, and bends it by the amount on
@@ -37,8 +28,22 @@ The spec doesn't settle these.
 There are 100 storms, whose charge to spare falls in steps from 5 to 2. `?storm=12` links to one.
 Your browser keeps each one's words and stars. If your device asks for less motion, nothing flashes.
 
+## If a save is damaged
+
+- Each storm's entry stands by itself. One that can't be read starts afresh, and every other keeps
+  its words, stars and hints. A latest storm that can't be read is storm 1, and a link still wins.
+- If the text can't be read at all, such as one that's cut short, everything starts afresh. A tab
+  that was already open goes on with the last sound save that it had.
+- The page says that some or all of the progress couldn't be read, to screen readers too, until a
+  word, a removal, a hint or a change of storm has been saved. Play goes on meanwhile.
+- Before anything is saved over the damaged text, it's copied whole to `progress.unread`. If that
+  holds an earlier one, it goes to `progress.unread.2`, and so on. With no room for the copy, nothing
+  is saved.
+
 ## Limits
 
+- If two readable entries name one storm, nothing says which is its own, so the first is kept.
+- A storm's count of hints stops at 2^56, and hints are still given.
 - Stars and hints that are edited by hand are believed if they're in range, since nobody else is
   cheated.
 - A browser's crash can lose the last minute of saves. By Stet's guide, this storage can also lose
@@ -67,6 +72,8 @@ These are **proved**, for every call that returns. The files are in site/src/rul
 | A move is made on the saved words, and adds or removes just its own word. | `Progress.play`, `Progress.take_back` |
 | Only a win earns stars: three if it costs no more than the storm's known words, two if it's within 2 of them, and otherwise one. A storm keeps the most that it has earned. | `Progress.play`, `Progress.take_back` |
 | Recording a move keeps its words, and changes no hints and no other storm. Counting a hint never panics. It adds 1 to that storm's hints, unless they're at their maximum of 2^56, and changes nothing else. | `Progress.play`, `Progress.take_back`, `Progress.count_hint` |
+| Of a damaged save's entries, each storm gets the whole of its first readable one, whatever the others hold, and nothing if it has none. Splitting the text into entries is only tested. | `readable_attempts` |
+| A save counts as damaged exactly when it can't be read whole, so a sound one is never picked apart. | `damage_in` |
 
 The proofs stop at the edge of rules/. They don't say that the page passes these functions the right
 storm and word, or that it draws and saves their answers. Saved words are played again under the
@@ -85,6 +92,8 @@ These are **only tested**:
   the second method says so. Both are tried on generated positions.
 - That hints ask for no word back that could have stayed, and keep typed letters that lead to a
   cheapest finish. Both are tried on samples.
+- That a damaged save's entries and latest storm are found, that one that's cut short isn't guessed
+  at, and that the page warns of the damage and keeps the text.
 - That the list under the rods has just the words that begin with what's typed.
 - All that the page shows and does: the bends on the keys, the meter, the costs and refunds that it
   prints, the messages, that the open rods glow, where the bolt is drawn, the flash, saving, two tabs
@@ -99,6 +108,7 @@ that each thunder stops the last. The real output was measured by hand, but nobo
 |-|-|
 | rules/ | The game, with no vars or views. A search proposes words, and `Storm` puts rods under them. |
 | play.stet | The state, and each move that a player can make. |
+| saving.stet | The save in the browser's storage, and going on from a damaged one. |
 | sky/ | The canvas. picture.stet draws one frame, from back to front. |
 | panel/ | The keyboard, the lists and the dialogs. |
 
@@ -107,7 +117,8 @@ Players' saved games and links rely on them, so if a change fails the test of th
 undo it, and leave the record alone. No word may leave the list either, since a saved game could have
 it. rules/words.tests checks that, and says how to add one.
 
-It uses Stet's look, icons, dialog and toasts. It leaves three parts that might have fitted:
+It uses Stet's look, icons, dialog and toasts. The warning of a damaged save isn't a toast, since it
+has to go when a move is saved. The page leaves three parts that might have fitted:
 
 - **combobox,** since its list would cover the keys, and Enter has to play the word, not pick one.
 - **shortcuts,** since the only keys are those that type a word.

@@ -76,6 +76,21 @@ h1 {
 .message.good { color: var(--gold) }
 .message.bad { color: var(--alarm) }
 
+/* It lies just above the towers' names, where it covers no letter and moves no key. */
+.damage {
+  position: absolute;
+  inset: auto 0 6%;
+  width: fit-content;
+  margin: 0 auto;
+  padding: 0.1rem 0.75rem;
+  border-radius: var(--radius);
+  background: var(--raised);
+  color: var(--alarm);
+  font-size: 0.88rem;
+  text-align: center;
+  pointer-events: none;
+}
+
 /* Toasts keep to the sky, where they can't cover a key. */
 .toasts { --toasts-inset: 4rem auto auto 1rem }
 

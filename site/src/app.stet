@@ -16,6 +16,14 @@ view Page() {
     <div class="stage">
       <Sky/>
       <Toolbar/>
+      if play.damage is some(damage) {
+        <p class="damage" role="alert">
+          match damage {
+            :partial(_) => "Some of your saved progress couldn't be read."
+            :total => "Your saved progress couldn't be read at all."
+          }
+        </p>
+      }
     </div>
     <div class="panel">
       <Meter/>

@@ -4,17 +4,18 @@ import storage
 import ./rules/advice { Advice }
 import ./rules/game { Game }
 import ./rules/hint { next_hint }
-import ./rules/progress { Progress }
 import ./rules/rods { rods_of }
 import ./rules/season { Puzzle, StormNumber }
 import ./rules/words
+import ./saving { saved_progress }
 import ./sound { Sound, Speaker }
 
 // This is more than any word has, so that a longer word isn't quietly cut down to a listed one.
 const most_letters = 10
 
-live saved = storage.slot("progress", Progress {}, on.outside_change: @reply = none)
+live saved = saved_progress(on.outside_change: @reply = none)
 pub live progress = @saved.value
+pub live damage = @saved.damage
 
 live muting = storage.slot("muted", false)
 pub live is_muted = @muting.value

@@ -1,7 +1,7 @@
 import json
 import test_tabs { BrowserTab, css, wait }
 import ./player { charge, message, open_game, play_words, press_keys, words_played }
-import ./rules/progress { Attempt }
+import ./rules/progress { Attempt, Progress }
 import ./rules/published
 
 with test_tabs

@@ -1,6 +1,6 @@
 import json
 import test_tabs { BrowserTab, css, role }
-import ./player { charge, open_game, play_words, words_played }
+import ./player { charge, message, open_game, play_words, words_played }
 import ./rules/progress { Attempt, Progress }
 
 with test_tabs
@@ -145,4 +145,86 @@ test "no move loses a sound entry, however the tab came by the damaged save" {
       expect alert(tab) == "" and tab.stored(:local, "progress.unread") == text
     }
   }
+}
+
+test "a damaged save opens on its latest storm, unless a link names another" {
+  set_time_limit(120s)
+  tab = open_save(four_stars.replace(`"latest":1`, `"latest":3`))
+  expect tab.is_visible("Storm 3") and words_played(tab) == ["BRACE"]
+  tab.visit("/?storm=2")
+  expect tab.is_visible("Storm 2")
+  tab.store(:local, "progress", four_stars.replace(`"latest":1`, `"latest":0`))
+  tab.visit("/?storm=3")
+  expect words_played(tab) == ["BRACE"] and alert(tab) == some_lost
+}
+
+test "a damaged save and its warning stay until a move is saved, and play goes on meanwhile" {
+  set_time_limit(120s)
+  tab = open_save(four_stars, "/?storm=2")
+  play_words(tab, "zzzz")
+  expect alert(tab) == some_lost and tab.stored(:local, "progress") == four_stars
+  tab.set_storage_full(true)
+  play_words(tab, "wheat whey")
+  expect tab.is_visible(some_lost) and tab.stored(:local, "progress") == four_stars
+  tab.set_storage_full(false)
+  play_words(tab, "wade")
+  expect progress_in(tab).attempt(2).words == ["WHEAT", "WHEY", "WADE"]
+  expect progress_in(tab).attempt(1).stars == 3
+  expect not tab.is_visible(some_lost) and tab.stored(:local, "progress.unread") == four_stars
+}
+
+test "two tabs that opened a damaged save go on with one bolt" {
+  set_time_limit(120s)
+  (first, second) = (open_save(four_stars, "/?storm=2"), open_game("/?storm=2"))
+  second.type("Your word", "whey")
+  play_words(first, "wheat")
+  expect alert(second) == ""
+  second.press("enter")
+  expect progress_in(first).attempt(2).words == ["WHEAT", "WHEY"]
+  expect first.stored_keys(:local) == ["progress", "progress.unread"]
+}
+
+test "a word that damage took can be played again, and a second damage spares the first's text" {
+  set_time_limit(120s)
+  tab = open_save(cut_short)
+  play_words(tab, "storm")
+  tab.store(:local, "progress", save_of(["7"]))
+  expect words_played(tab).is_empty() and not message(tab).starts_with("Added")
+  play_words(tab, "storm")
+  expect progress_in(tab).attempt(1).words == ["STORM"] and message(tab).starts_with("Added")
+  expect tab.stored(:local, "progress.unread") == cut_short
+  expect tab.stored(:local, "progress.unread.2") == save_of(["7"])
+}
+
+test "a tab that's open when the save is cut short goes on with what it had" {
+  set_time_limit(120s)
+  tab = open_game()
+  play_words(tab, "storm")
+  tab.store(:local, "progress", cut_short)
+  expect alert(tab) == all_lost
+  play_words(tab, "stork")
+  expect progress_in(tab).attempt(1).words == ["STORM", "STORK"]
+  expect tab.stored(:local, "progress.unread") == cut_short
+}
+
+test "a damaged text that there's no room to copy isn't saved over" {
+  set_time_limit(120s)
+
+  // A site has room for about 5 MB.
+  text = four_stars.replace("WHEY", "W".repeat(3_000_000))
+  tab = open_save(text, "/?storm=3")
+  play_words(tab, "brave")
+  expect words_played(tab).sorted() == ["BRACE", "BRAVE"]
+  expect tab.stored(:local, "progress")?.size == text.size
+}
+
+test "on a phone, the warning fits in the sky, and no key moves when it goes" {
+  set_time_limit(120s)
+  tab = open_save(four_stars, "/?storm=3")
+  tab.resize(360, 660)
+  (warning, sky) = (tab.bounding_box(role(:alert)), tab.bounding_box(css("canvas")))
+  expect warning.y + warning.height <= sky.height and not tab.overflows_horizontally(css("html"))
+  enter = tab.bounding_box("Enter")
+  tab.click("Hint")
+  expect alert(tab) == "" and tab.bounding_box("Enter") == enter
 }

@@ -1,0 +1,64 @@
+import sim
+
+fn rest_of(text: Str) -> Progress {
+  some(:partial(rest)) = damage_in(text) else panic("the damage should be partial")
+  rest
+}
+
+const sound_entry = `[1,{"words":["STORM"],"stars":3,"hints":72057594037927935}]`
+const sound_attempt = Attempt { words: ["STORM"], stars: 3, hints: 72_057_594_037_927_935 }
+
+const bad_entries: List<Text> = [
+  "7",
+  "null",
+  "[]",
+  "[2]",
+  "[2,null]",
+  `{"2":{}}`,
+  `["2",{}]`,
+  `[2,{},{}]`,
+  `[2,{"stars":4}]`,
+  `[2,{"stars":1,"stars":2}]`,
+  `[2,{"hints":-1}]`,
+  `[2,{"hints":72057594037927937}]`,
+  `[2,{"hints":1e999}]`,
+  `[2,{"words":"WHEY"}]`,
+  `[2,{"words":["\ud800",7]}]`,
+  `[2,{"words":` + "[".repeat(20_000) + "]".repeat(20_000) + "}]",
+]
+
+test "bad entries, wherever they're put, cost no sound one" (saved: Progress, places: [u8; 3]) {
+  var entries = saved.attempts.map((number, attempt) => json.encode((number, attempt)))
+  for place in places {
+    entries.insert(Int(place) % (entries.size + 1), bad_entries[Sim.below(bad_entries.size)])
+  }
+
+  expect rest_of("\{\"latest\":{saved.latest},\"attempts\":[{entries.join(",")}]}") == saved
+}
+
+test "each kind of bad entry is left out" {
+  rest = rest_of(
+    `{"latest":9,"attempts":[` + bad_entries[each(0..bad_entries.size)] + ",{sound_entry}]}"
+  )
+  expect rest.latest == 9 and rest.attempts.keys() == [1] and rest.attempt(1) == sound_attempt
+}
+
+test "a bad latest storm is the first, and costs no entry" {
+  latest = each("0", "101", "2.5", "null", `"2"`, "[2]", "1e999")
+  rest = rest_of(`{"latest":` + latest + `,"attempts":[` + sound_entry + "]}")
+  expect rest.latest == 1 and rest.attempt(1) == sound_attempt
+}
+
+test "what the page saves is sound, and is never guessed at if it's cut short" (saved: Progress) {
+  text = json.encode(saved)
+  expect damage_in(text) is none
+  expect damage_in(text.first_bytes(Sim.below(text.size))) == :total
+}
+
+test "of two entries for one storm, the first that can be read is kept" {
+  rest = rest_of(`{"attempts":[[1,{"stars":4}],` + sound_entry + `,[1,{"stars":1}]]}`)
+  expect rest.attempt(1) == sound_attempt
+}
+
+expect rest_of(`{"latest":9,"attempts":7}`) == Progress { latest: 9 }
+expect damage_in(each("", "null", "7", "[{sound_entry}]")) == :total
