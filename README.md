@@ -66,7 +66,8 @@ These are **proved**, for every call that returns. The files are in site/src/rul
 | A later storm never has more charge to spare than an earlier one, and each has at least 2. That's counted from its known words, which are only tested to be the cheapest. | `spare_charge_never_rises` |
 | A letter moves the bolt down one row, and sideways by its own bend, whatever came before it. | `a_letter_moves_by_its_bend` |
 | A rod's word is the earliest in the bolt that ends on it, and every other word is a stray. | `Game.word_at`, `rods_of`, `stray_words` |
-| A rod is open to some letters exactly when it has no word, and a listed word that begins with them ends on it. | `Rod.is_open_to` |
+| A rod is open to some letters exactly when it has no word, and they can be finished into a word that ends on it and would be accepted now. | `rods_open_to` |
+| Cost aside, letters lead to a rod exactly when it has no word, and a listed word that begins with them ends on it. | `Rod.lies_ahead_of` |
 | Rebuilding a game from its words, as the page does after each move, gives the same words in the same order, for the same charge. | `replaying_changes_nothing` |
 | A saved word is left out only if it's unlisted, or the charge can't cover it along with those that were kept. | `Game.after` |
 | A move is made on the saved words, and adds or removes just its own word. | `Progress.play`, `Progress.take_back` |

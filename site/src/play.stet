@@ -4,7 +4,7 @@ import storage
 import ./rules/advice { Advice }
 import ./rules/game { Game }
 import ./rules/hint { next_hint }
-import ./rules/rods { rods_of }
+import ./rules/rods { rods_of, rods_open_to }
 import ./rules/season { Puzzle, StormNumber }
 import ./rules/words
 import ./saving { saved_progress }
@@ -28,6 +28,7 @@ pub live rods = rods_of(@game)
 // The field keeps its letters in the case that they were typed in, so that its caret stays put.
 pub var field = ""
 pub live typed = if @game.is_won() { "" } else { @field.upper_ascii() }
+pub live open_rods = rods_open_to(@game, @typed)
 
 // The bolt follows the typing only as far as some listed word does.
 pub live leader: Text = words.known_part(@typed)

@@ -21,7 +21,7 @@ pub view Help(on.close) {
     <p>
       <strong>"Scout for free. "</strong>
       "Nothing is spent until you press Enter, and Escape clears your letters. "
-      "A rod glows for as long as your letters can lead to it. "
+      "A rod glows for as long as your letters can lead to it, by a word that you can afford. "
       "Click a letter of the bolt to fork from there."
     </p>
     <p>

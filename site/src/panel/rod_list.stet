@@ -9,7 +9,7 @@ import ./victory
 pub view RodList() {
   <ul class="rods" aria-label="Rods and words">
     for rod in play.rods {
-      <li class.struck={rod.word is not none} class.open={rod.is_open_to(play.typed)}>
+      <li class.struck={rod.word is not none} class.open={play.open_rods.has(rod)}>
         <span class="tower">{rod.tower.title}</span>
         if rod.word is some(word) { <PlayedWord word={word}/> } else { <Aim rod={rod}/> }
       </li>
@@ -22,7 +22,7 @@ pub view RodList() {
 
 // A blank for each letter that a rod needs, and how far the bolt has yet to go.
 view Aim(rod: Rod) {
-  live shown = if rod.is_open_to(play.typed) { play.typed } else { "" }
+  live shown = if play.open_rods.has(rod) { play.typed } else { "" }
 
   <span class="tiles" aria-hidden="true">
     for i in 0..rod.spot.row {

@@ -14,6 +14,35 @@ test "each rod says how far it is from the end of what's typed" {
   expect tab.texts(css(".aim")).filter(aim => aim != "") == ["on the tip", "8→ in 1"]
 }
 
+test "a rod is open only to a word that there's charge for" {
+  set_time_limit(120s)
+  tab = open_game("/?storm=100")
+  play_words(tab, "barge barb bale blob")
+  tab.type("Your word", "s")
+  expect message(tab) == "S leads to a rod, but not for the 5 charge that you have."
+  expect tab.count(css(".rods .open")) == 0 and tab.texts(css("span.tiles")).join("") == ""
+  tab.type("Your word", "bo")
+  expect tab.texts(css(".open .tower")) == ["Mast"] and tab.texts(css("span.tiles")) == ["B O"]
+  tab.click("Remove BLOB")
+  tab.type("Your word", "s")
+  expect tab.texts(css(".open .tower")) == ["Castle", "Mast"]
+  expect message(tab) == "S can lead to the Castle or Mast."
+}
+
+test "a rod that's too costly isn't named, and isn't open with nothing typed either" {
+  set_time_limit(120s)
+  tab = open_game()
+  play_words(tab, "stare stow storm breeze")
+  tab.type("Your word", "sh")
+  expect tab.texts(css(".open .tower")) == ["Castle"]
+  expect message(tab) == "SH can lead to the Castle."
+  play_words(tab, "stork")
+  expect tab.count(css(".rods .open")) == 0
+  expect message(tab).ends_with("Too little charge is left to finish, so remove a word.")
+  tab.type("Your word", "sticky")
+  expect message(tab) == "STICKY needs 4 charge, and you have 3."
+}
+
 test "a shared trunk is paid for once, and stays until its last word goes" {
   set_time_limit(120s)
   tab = open_game()

@@ -2,7 +2,7 @@
 import ./game { Game }
 import ./hint
 import ./path { spot_after }
-import ./rods { rods_of }
+import ./rods { rods_of, rods_open_to }
 import ./words
 
 pub type Tone = plain | good | bad
@@ -62,11 +62,18 @@ fn on_unfinished(game: Game, typed: Str) -> Advice {
     return Advice { text: "No word in the list begins with {typed}.", tone: :bad }
   }
 
-  Advice { text: prospects(game, typed) else "No word from {typed} reaches a rod that you need." }
+  if prospects(game, typed) is some(text) { return Advice { text } }
+  if rods_of(game).any(rod => rod.lies_ahead_of(typed)) {
+    return Advice {
+      text: "{typed} leads to a rod, but not for the {game.charge_left()} charge that you have.",
+    }
+  }
+
+  Advice { text: "No word from {typed} reaches a rod that you need." }
 }
 
 fn prospects(game: Game, typed: Str) -> Text? {
-  titles = rods_of(game).filter(rod => rod.is_open_to(typed)).map(rod => rod.tower.title)
+  titles = rods_open_to(game, typed).map(rod => rod.tower.title)
   last = try titles.last()
   others = titles[..titles.size - 1].join(", ")
   match titles.size {

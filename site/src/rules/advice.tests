@@ -16,3 +16,16 @@ expect said(["STORM"], "STORM") == "STORM is already in the bolt."
 expect said(["STARE"], "START") == "START ends on the Lighthouse, as STARE does already."
 expect said(["BREEZE", "CLOUDY", "FLASH"], "RAIN") == "RAIN needs 4 charge, and you have 2."
 expect said(["BREEZE", "CLOUDY", "STORM"], "STICKY") == "STICKY needs 4 charge, and you have 2."
+
+// These leave 4. SHACK costs 4 and reaches the Castle, and SHRIEK costs 5 and reaches the Mast.
+const four_left: List<Text> = ["STARE", "STOW", "STORM", "BREEZE"]
+
+expect said(four_left, "SH") == "SH can lead to the Castle."
+expect said(four_left, "SHRIE") == "SHRIE leads to a rod, but not for the 4 charge that you have."
+
+// STICKY would reach the Mast, for 1 more than is left.
+const three_left: List<Text> = four_left + ["STORK"]
+
+expect said(three_left, "STIC") == "STIC leads to a rod, but not for the 3 charge that you have."
+expect said(three_left, "STICK") == "STICK ends on no rod. It would cost 3 charge."
+expect said(three_left, "STOR") == "No word from STOR reaches a rod that you need."

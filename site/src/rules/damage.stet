@@ -25,8 +25,8 @@ pub fn damage_in(text: Str) -> Damage? {
 fn read_entry(entry: Str) -> (Int, Attempt)? { json.try_decode<(Int, Attempt)>(entry) }
 
 fn readable_attempts(entries: [Text]) -> Map<Int, Attempt> {
-  // A storm gets the whole of its first readable entry, whatever the other entries hold, and nothing
-  // if it has none.
+  // A storm gets the whole of its first readable entry, whatever the other entries hold, and
+  // nothing if it has none.
   spec readable = entries.filter_map(entry => read_entry(entry))
   claim every number: Int {
     result.get(number) == readable.filter(it => it.0 == number).first().map(it => it.1)

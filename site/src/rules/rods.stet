@@ -27,13 +27,52 @@ pub fn rods_of(game: Game) -> List<Rod> {
   })
 }
 
-// Whether this rod is still needed, and a listed word that begins with these letters ends on it.
-pub fn Rod.is_open_to(self, typed: Str) -> Bool {
+// Whether this rod is still needed, and a listed word that begins with these letters ends on it,
+// whatever that would cost.
+pub fn Rod.lies_ahead_of(self, typed: Str) -> Bool {
   claim result
     == (@word is none
       and any word in words.all { word.starts_with(typed) and spot_after(word) == @spot })
 
   @word is none and solver.words_ending_at(@spot).any(word => word.starts_with(typed))
+}
+
+// Whether the word goes on from the typed letters, and ends on this rod, which needs one.
+spec fn Rod.is_won_by(self, word: Str, typed: Str) -> Bool {
+  @word is none and word.starts_with(typed) and spot_after(word) == @spot
+}
+
+// The rods that glow.
+pub fn rods_open_to(game: Game, typed: Str) -> List<Rod> {
+  claim every rod in result { rods_of(game).has(rod) }
+
+  // Nobody is sent hunting for a word that would be refused.
+  claim every rod in result {
+    any word: Text {
+      rod.is_won_by(word, typed) and if game.refusal(word) returns refusal { refusal is none }
+    }
+  }
+
+  // Nor does a rod stay dark when a word for it would be accepted.
+  claim every rod in rods_of(game) {
+    every word: Text {
+      if rod.is_won_by(word, typed) and game.refusal(word) returns none { result.has(rod) }
+    }
+  }
+
+  rods_of(game).filter(rod => rod.word is none and can_afford_to_reach(game, rod.spot, typed))
+}
+
+fn can_afford_to_reach(game: Game, spot: Spot, typed: Str) -> Bool {
+  claim result == (any word in solver.words_ending_at(spot) {
+    word.starts_with(typed) and game.bolt.cost_of(word) <= game.charge_left()
+  })
+
+  for word in solver.words_ending_at(spot) {
+    if word.starts_with(typed) and game.bolt.cost_of(word) <= game.charge_left() { return true }
+  }
+
+  false
 }
 
 // The words that no rod needs: those that end in the air, or where an earlier word does.

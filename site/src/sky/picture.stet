@@ -17,6 +17,7 @@ pub data Picture {
   layout: Layout,
   game: read Game,
   typed: Str,
+  open_rods: [Rod],
   motion: read Motion,
   clouds: [CloudBank],
   seconds: F64,
@@ -46,7 +47,7 @@ fn Picture.draw_play(self, pen: Pen, rods: [Rod]) {
     if rod.word is some(word) {
       flash.draw_sparks(pen, @layout, rod.spot, @motion.word_ages[word], 14)
     } else {
-      guides.draw_tip(pen, @layout, rod, rod.is_open_to(@typed), @seconds)
+      guides.draw_tip(pen, @layout, rod, @open_rods.has(rod), @seconds)
     }
   }
 

@@ -61,7 +61,15 @@ fn animate(canvas: HTMLCanvasElement) {
     layout = Layout { width, height, reach: motion.reach }
     @shown = layout
     fit_pixels(pen, layout)
-    Picture { layout, game: play.game, typed: play.typed, motion, clouds, seconds }.draw(pen)
+    Picture {
+      layout,
+      game: play.game,
+      typed: play.typed,
+      open_rods: play.open_rods,
+      motion,
+      clouds,
+      seconds,
+    }.draw(pen)
   }
 }
 

@@ -61,14 +61,33 @@ test "the bolt is drawn where its letters bend it, and keeps its trunk when a wo
   expect badge_at(tab, -2, 4) == "paid" and bolt_crosses(tab, 400.0, 310, 365)
 }
 
+// Whether there's a glow round each of the first storm's rods.
+fn glows(tab: BrowserTab) -> List<Bool> {
+  tips = [(160.0, 536.0), (280.0, 456.0), (400.0, 536.0), (520.0, 536.0), (720.0, 616.0)]
+  tips.map(((x, y)) => tab.color_at(css("canvas"), x - 11.0, y).r > 80)
+}
+
 test "only the rods that the typed letters can reach are glowing" {
   set_time_limit(120s)
   tab = open_game()
   press_keys(tab, "sto")
   wait(1s)
-  tips = [(160.0, 536.0), (280.0, 456.0), (400.0, 536.0), (520.0, 536.0), (720.0, 616.0)]
-  glowing = tips.map(((x, y)) => tab.color_at(css("canvas"), x - 11.0, y).r > 80)
-  expect glowing == [false, true, true, true, false]
+  expect glows(tab) == [false, true, true, true, false]
+}
+
+test "a rod stops glowing when its words cost too much" {
+  set_time_limit(120s)
+  tab = open_game()
+  play_words(tab, "stare stow storm breeze")
+  press_keys(tab, "sh")
+  wait(1s)
+  expect glows(tab)[3..] == [true, false]
+  play_words(tab, "stork")
+  wait(1s)
+  expect not glows(tab)[4]
+  tab.click("Remove BREEZE")
+  wait(1s)
+  expect glows(tab)[4]
 }
 
 test "a word can be forked from the bolt by clicking letters in the sky" {
