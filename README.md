@@ -73,8 +73,8 @@ These are **proved**, for every call that returns. The files are in site/src/rul
 | A move is made on the saved words, and adds or removes just its own word. | `Progress.play`, `Progress.take_back` |
 | Only a win earns stars: three if it costs no more than the storm's known words, two if it's within 2 of them, and otherwise one. A storm keeps the most that it has earned. | `Progress.play`, `Progress.take_back` |
 | Recording a move keeps its words, and changes no hints and no other storm. Counting a hint never panics. It adds 1 to that storm's hints, unless they're at their maximum of 2^56, and changes nothing else. | `Progress.play`, `Progress.take_back`, `Progress.count_hint` |
-| Of a damaged save's entries, each storm gets the whole of its first readable one, whatever the others hold, and nothing if it has none. Splitting the text into entries is only tested. | `readable_attempts` |
-| A save counts as damaged exactly when it can't be read whole, so a sound one is never picked apart. | `damage_in` |
+| Of a damaged save's entries, each storm gets the whole of its first readable one, whatever the others hold, and nothing if it has none. Splitting the text into entries, and reading each one, are only tested. | `readable_attempts` |
+| A save counts as damaged exactly when it can't be read whole. | `damage_in` |
 
 The proofs stop at the edge of rules/. They don't say that the page passes these functions the right
 storm and word, or that it draws and saves their answers. Saved words are played again under the
