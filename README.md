@@ -25,8 +25,28 @@ It's written in Stet, whose pages are experimental. It has only been tried in Ch
 - **Spend less for more stars.** The cheapest bolt earns three, and one within 2 of it earns two.
   Hints cost no stars, but your result says how many you took.
 
-There are 100 storms, whose charge to spare falls in steps from 5 to 2. `?storm=12` links to one.
-Your browser keeps each one's words and stars. If your device asks for less motion, nothing flashes.
+There are two seasons, and nothing is locked. In storms 1 to 100, the charge to spare falls in steps
+from 5 to 2. Storms 101 to 150 have balloons, and 4 to spare up to 105, 3 up to 125, and then 2.
+`?storm=12` links to a storm. Your browser keeps each one's words and stars, and the picker adds up
+each season's. If your device asks for less motion, nothing flashes, and the balloons keep still.
+
+## Balloons
+
+- **A word is blocked if any of its letters lands on a balloon.** Passing by between rows is fine. A
+  blocked word is refused for no charge, and that reason comes before cost.
+- **The bolt stops at the first balloon,** which is marked, and the page says "STO hits a balloon."
+  Enter says the same, even if the word is unfinished. Letters that begin no word get their usual
+  message, though the bolt still goes no farther than the balloon.
+- **Keys that would land on a balloon are marked,** whether or not they go on to a word, and even
+  after an earlier letter has hit one. The word list still counts and shows blocked words, but
+  strikes them through. Screen readers get both, and where the balloons are.
+- **Only unblocked words count** for the glow, the messages, the hints, the warning that you can't
+  finish and the three-star cost.
+- **A saved word that's blocked is left out,** and takes no other with it. That isn't damage.
+
+Each storm of the second season has two to five balloons, in rows 1 to 3 and within 9 columns of the
+middle, which make its cheapest bolt cost more. No two of the 50 have the same rods, and no first
+letter alone can win more than 20 of them.
 
 ## If a save is damaged
 
