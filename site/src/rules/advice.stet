@@ -1,4 +1,5 @@
 // What the page says about the letters that have been typed.
+import ./balloons { first_hit, is_blocked }
 import ./game { Game }
 import ./hint
 import ./path { spot_after }
@@ -11,7 +12,7 @@ pub data Advice { text: Text, tone: Tone = :plain }
 pub fn on_typing(game: Game, typed: Str) -> Advice {
   match game.refusal(typed) {
     none => on_playable(game, typed)
-    some(:not_listed) => on_unfinished(game, typed)
+    some(:not_listed) | some(:blocked) => on_beginning(game, typed)
     some(:already_there) => Advice { text: "{typed} is already in the bolt." }
     some(:too_costly) => Advice {
       text: "{typed} needs {game.bolt.cost_of(typed)} charge, and you have {game.charge_left()}.",
@@ -21,7 +22,11 @@ pub fn on_typing(game: Game, typed: Str) -> Advice {
 }
 
 pub fn on_refused(game: Game, typed: Str) -> Advice {
-  if words.is_listed(typed) { return Advice { ..on_typing(game, typed), tone: :bad } }
+  hits_balloon = words.can_begin(typed) and is_blocked(typed, game.storm.balloons)
+  if words.is_listed(typed) or hits_balloon {
+    return Advice { ..on_typing(game, typed), tone: :bad }
+  }
+
   Advice { text: "{typed} isn't in the list, whose words have 4 to 6 letters.", tone: :bad }
 }
 
@@ -57,9 +62,13 @@ fn on_playable(game: Game, word: Str) -> Advice {
   }
 }
 
-fn on_unfinished(game: Game, typed: Str) -> Advice {
+fn on_beginning(game: Game, typed: Str) -> Advice {
   if not words.can_begin(typed) {
     return Advice { text: "No word in the list begins with {typed}.", tone: :bad }
+  }
+
+  if first_hit(typed, game.storm.balloons) is some(hit) {
+    return Advice { text: "{hit} hits a balloon.", tone: :bad }
   }
 
   if prospects(game, typed) is some(text) { return Advice { text } }

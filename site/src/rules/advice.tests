@@ -1,3 +1,4 @@
+import ./game { among_balloons }
 import ./season { storm_numbered }
 
 fn said(played: [Text], typed: Str) -> Text {
@@ -29,3 +30,16 @@ const three_left: List<Text> = four_left + ["STORK"]
 expect said(three_left, "STIC") == "STIC leads to a rod, but not for the 3 charge that you have."
 expect said(three_left, "STICK") == "STICK ends on no rod. It would cost 3 charge."
 expect said(three_left, "STOR") == "No word from STOR reaches a rod that you need."
+
+test "blocked letters that begin a word are named up to the balloon, before and after Enter" {
+  (typed, hit) = each(("STO", "STO"), ("STOR", "STO"), ("STORM", "STO"), ("CLOUD", "C"))
+  told = Advice { text: "{hit} hits a balloon.", tone: :bad }
+  expect on_typing(among_balloons([]), typed) == told
+  expect on_refused(among_balloons([]), typed) == told
+}
+
+test "blocked letters that begin no word get the usual messages" {
+  game = among_balloons([])
+  expect on_typing(game, "STOZ").text == "No word in the list begins with STOZ."
+  expect on_refused(game, "STOZ").text == "STOZ isn't in the list, whose words have 4 to 6 letters."
+}

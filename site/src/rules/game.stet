@@ -1,27 +1,30 @@
 // A game is a storm, and the bolt that the player has grown in it.
+import ./balloons { is_blocked, steers_clear }
 import ./bolt { Bolt, a_part_costs_no_more }
 import ./path { Spot, spot_after }
 import ./storm { Storm }
 import ./words
 
-pub type Refusal = not_listed | already_there | too_costly
+pub type Refusal = not_listed | already_there | blocked | too_costly
 
 pub type Game { pub readonly storm: Storm, pub readonly bolt: Bolt }
   claim @bolt.spent() <= @storm.charge
   claim every word in @bolt.words { words.is_listed(word) }
+  claim every word in @bolt.words { steers_clear(word, @storm.balloons) }
   claim @bolt.words.all_distinct(word => word)
 
 pub fn Game.new(take storm: Storm) -> Game { Game { storm, bolt: Bolt() } }
 
-// Whether these words are all listed, and are all in some bolt that the storm's charge covers.
+// Whether these words are all listed and unblocked, and are all in some bolt that the charge
+// covers.
 spec fn are_allowed(storm: Storm, played: [Text]) -> Bool {
-  played.all(word => words.is_listed(word))
+  played.all(word => words.is_listed(word) and steers_clear(word, storm.balloons))
     and any whole: Bolt { whole.has_all(played) and whole.spent() <= storm.charge }
 }
 
-// Whether this word is listed, and the charge covers it together with all of the bolt's.
+// Whether this word is listed and unblocked, and the charge covers it along with all of the bolt's.
 spec fn Game.has_room_for(self, word: Str) -> Bool {
-  words.is_listed(word) and any whole: Bolt {
+  words.is_listed(word) and steers_clear(word, @storm.balloons) and any whole: Bolt {
     whole.has_all(@bolt.words) and whole.words.has(word) and whole.spent() <= @storm.charge
   }
 }
@@ -63,17 +66,20 @@ pub fn Game.charge_left(self) -> Int {
 
 // Why this word can't be played, if it can't.
 pub fn Game.refusal(self, word: Str) -> Refusal? {
-  // A word is only refused for a reason that's true.
+  // A word is only refused for a reason that's true, and a balloon comes before the cost.
+  spec is_clear = steers_clear(word, @storm.balloons)
   spec is_affordable = @bolt.spent() + @bolt.cost_of(word) <= @storm.charge
   claim match result {
-    none => words.is_listed(word) and not @bolt.words.has(word) and is_affordable
+    none => words.is_listed(word) and not @bolt.words.has(word) and is_clear and is_affordable
     some(:not_listed) => not words.is_listed(word)
     some(:already_there) => @bolt.words.has(word)
-    some(:too_costly) => not is_affordable
+    some(:blocked) => words.is_listed(word) and not is_clear
+    some(:too_costly) => is_clear and not is_affordable
   }
 
   if not words.is_listed(word) { return :not_listed }
   if @bolt.words.has(word) { return :already_there }
+  if is_blocked(word, @storm.balloons) { return :blocked }
   if @bolt.cost_of(word) > @charge_left() { return :too_costly }
   none
 }
@@ -125,6 +131,13 @@ pub fn Game.is_won(self) -> Bool {
 // No player is ever set a storm that can't be won: playing its known words wins it.
 pub proof fn every_storm_can_be_won(storm: Storm) {
   claim if Game.after(storm, storm.answer.words) returns game { game.is_won() }
+}
+
+// However a game was come by, no letter of its bolt is where a balloon hangs.
+pub proof fn no_letter_lies_on_a_balloon(game: Game) {
+  claim every balloon in game.storm.balloons {
+    every segment in game.bolt.segments { spot_after(segment) != balloon }
+  }
 }
 
 // The page keeps only a game's words, and plays them again after each move. That gives the same

@@ -59,3 +59,23 @@ test "a rod shows its earliest word, through a replay and until that's taken bac
   expect game.play("START")
   expect Game.after(game.storm, game.bolt.words).word_at(spot_after("START")) == "STARE"
 }
+
+// The first storm's rods and charge, with balloons where C and STO land.
+pub fn among_balloons(played: [Text]) -> Game {
+  pair = [Spot { column: -2, row: 1 }, Spot { column: 0, row: 3 }]
+  made = Storm.around(["STEAD", "SNAG", "STEAK", "SNAKE", "STICKY"], 4, pair)
+  Game.after(made else panic("these words steer clear"), played)
+}
+
+test "a blocked word is refused for no charge, and for that reason before its cost" {
+  var game = among_balloons(["STARE", "STICKY", "LIGHT"])
+  expect game.refusal("STORM") == :blocked and game.refusal("STOZ") == :not_listed
+  expect game.refusal("CLOUDY") == :blocked and game.refusal("BREEZE") == :too_costly
+  expect not game.play("STORM")
+  expect game.charge_left() == 5
+}
+
+test "replaying leaves out a blocked word, and no other" {
+  game = among_balloons(["STEAD", "STORM", "SNAG"])
+  expect game.bolt.words == ["STEAD", "SNAG"] and game.charge_left() == 11
+}

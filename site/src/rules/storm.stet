@@ -1,4 +1,5 @@
-// A storm is one puzzle: five rods, and the charge with which to reach them.
+// A storm is one puzzle: five rods, the charge with which to reach them, and any balloons.
+import ./balloons { is_blocked, steers_clear }
 import ./bolt { Bolt }
 import ./path { Spot, spot_after }
 import ./words
@@ -10,6 +11,7 @@ pub const rod_gap = 3
 
 pub type Storm {
   pub readonly rods: List<Spot>,
+  pub readonly balloons: List<Spot>,
   pub readonly charge: Int,
   pub readonly answer: Bolt,
 }
@@ -18,6 +20,8 @@ pub type Storm {
   claim every i in 0..rod_count { spot_after(@answer.words[i]) == @rods[i] }
   claim every word in @answer.words { words.is_listed(word) }
   claim @answer.spent() <= @charge
+  // No balloon is in their way.
+  claim every word in @answer.words { steers_clear(word, @balloons) }
   // The rods go from left to right, as their towers do.
   claim every i in 1..rod_count { @rods[i].column - @rods[i - 1].column >= rod_gap }
 
@@ -35,17 +39,19 @@ fn end_far_apart(known: [Text]) -> Bool {
 
 // Puts a rod at the end of each word, and allows `spare` more charge than the words need. This is
 // the only way to make a storm.
-pub fn Storm.around(known: [Text], spare: u8) -> Storm? {
+pub fn Storm.around(known: [Text], spare: u8, balloons: [Spot] = []) -> Storm? {
   claim (result is not none)
     == (known.size == rod_count
       and known.all(word => words.is_listed(word))
+      and known.all(word => steers_clear(word, balloons))
       and end_far_apart(known))
   claim if result is some(storm) { storm.answer.words == known and storm.spare() == spare }
+  claim if result is some(storm) { storm.balloons == balloons }
 
   if known.size != rod_count or not known.all(word => words.is_listed(word)) { return none }
-  if not end_far_apart(known) { return none }
+  if known.any(word => is_blocked(word, balloons)) or not end_far_apart(known) { return none }
   answer = Bolt.of(known)
-  Storm { rods: known.map(word => spot_after(word)), charge: answer.spent() + spare, answer }
+  Storm { rods: known.map(word => spot_after(word)), balloons, charge: answer.spent() + spare, answer }
 }
 
 // How much more charge there is than the known words need.
