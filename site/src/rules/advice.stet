@@ -72,7 +72,7 @@ fn on_beginning(game: Game, typed: Str) -> Advice {
   }
 
   if prospects(game, typed) is some(text) { return Advice { text } }
-  if rods_of(game).any(rod => rod.lies_ahead_of(typed)) {
+  if rods_of(game).any(rod => rod.lies_ahead_of(typed, game.storm.balloons)) {
     return Advice {
       text: "{typed} leads to a rod, but not for the {game.charge_left()} charge that you have.",
     }

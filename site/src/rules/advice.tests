@@ -43,3 +43,10 @@ test "blocked letters that begin no word get the usual messages" {
   expect on_typing(game, "STOZ").text == "No word in the list begins with STOZ."
   expect on_refused(game, "STOZ").text == "STOZ isn't in the list, whose words have 4 to 6 letters."
 }
+
+// Only STOW leads from ST to the Windmill, and only KARMA from KA to any rod.
+test "a blocked word leads to no rod" {
+  game = among_balloons([])
+  expect on_typing(game, "ST").text == "ST can lead to the Lighthouse, Steeple, Castle or Mast."
+  expect on_typing(game, "KA").text == "No word from KA reaches a rod that you need."
+}

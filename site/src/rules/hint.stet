@@ -11,7 +11,8 @@ fn needed_rods(game: Game) -> List<Spot> { game.storm.rods.filter(rod => not gam
 
 // The cheapest words that would reach the rods that are left.
 fn finishing_words(game: Game) -> List<Text> {
-  solver.cheapest_words(needed_rods(game), game.bolt) else panic("a listed word ends on every rod")
+  solver.cheapest_words(needed_rods(game), game.storm.balloons, game.bolt)
+    else panic("an unblocked word ends on every rod")
 }
 
 fn least_total(game: Game) -> Int { Bolt.of(game.bolt.words + finishing_words(game)).spent() }

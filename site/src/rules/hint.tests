@@ -1,3 +1,4 @@
+import ./game { among_balloons }
 import ./season { StormNumber, storm_count, storm_numbered }
 
 fn first_storm(played: [Text]) -> Game { Game.after(storm_numbered(1), played) }
@@ -15,6 +16,17 @@ expect next_hint(first_storm([]), "START") == :type_letters("START")
 // The first storm has 5 to spare, and neither FLASH nor BREEZE is any help.
 expect can_finish(first_storm(["STORM", "FLASH"]))
 expect next_hint(first_storm(all_but_mast + ["BREEZE"]), "") == :remove("BREEZE")
+
+test "a bolt that only blocked words could finish can't be finished" {
+  played: List<Text> = ["STARE", "STICKY", "LIGHT"]
+  expect least_total(among_balloons(played)) == 20 and not can_finish(among_balloons(played))
+  expect can_finish(first_storm(played))
+}
+
+test "a hint leads away from blocked letters" {
+  game = among_balloons(["STEAD", "SNAG", "SNAKE", "STICKY"])
+  expect next_hint(game, each("STO", "STORM", "C")) == :type_letters("STEAK")
+}
 
 test "a hint doesn't ask for the one good word back" {
   game = Game.after(storm_numbered(46), ["CHAT", "OCCUPY", "OBJECT"])
@@ -53,7 +65,7 @@ test "a hint keeps the typed letters just when a cheapest finish has them" {
     .filter(word => needed.has(spot_after(word)))
   best = nearby.filter(word => {
     played = game.bolt.words + [word]
-    Bolt.of(played).spent() + solver.least_by_alphabet(made.rods, played) == least
+    Bolt.of(played).spent() + solver.least_by_alphabet(made.rods, made.balloons, played) == least
   })
 
   for typed in Bolt.of(nearby).segments {
@@ -93,7 +105,8 @@ test "a player is warned just when no words could finish" (number: StormNumber, 
   nearby: List<Text> = words.starting_with(game.storm.answer.words[0].first_bytes(1))
   for pick in picks {
     _ = game.play(nearby[Int(pick) % nearby.size])
-    least = game.bolt.spent() + solver.least_by_alphabet(game.storm.rods, game.bolt.words)
+    least = game.bolt.spent()
+      + solver.least_by_alphabet(game.storm.rods, game.storm.balloons, game.bolt.words)
     expect least_total(game) == least and can_finish(game) == (least <= game.storm.charge)
   }
 }

@@ -1,4 +1,5 @@
 // The rods as the player knows them: each is on a tower, and may have a word on it.
+import ./balloons { is_blocked, steers_clear }
 import ./game { Game }
 import ./path { Spot, spot_after }
 import ./solver
@@ -27,14 +28,17 @@ pub fn rods_of(game: Game) -> List<Rod> {
   })
 }
 
-// Whether this rod is still needed, and a listed word that begins with these letters ends on it,
-// whatever that would cost.
-pub fn Rod.lies_ahead_of(self, typed: Str) -> Bool {
+// Whether this rod is still needed, and an unblocked word that begins with these letters ends on
+// it, whatever that would cost.
+pub fn Rod.lies_ahead_of(self, typed: Str, balloons: [Spot]) -> Bool {
   claim result
-    == (@word is none
-      and any word in words.all { word.starts_with(typed) and spot_after(word) == @spot })
+    == (@word is none and any word in words.all {
+      word.starts_with(typed) and spot_after(word) == @spot and steers_clear(word, balloons)
+    })
 
-  @word is none and solver.words_ending_at(@spot).any(word => word.starts_with(typed))
+  @word is none
+    and solver.words_ending_at(@spot)
+      .any(word => word.starts_with(typed) and not is_blocked(word, balloons))
 }
 
 // Whether the word goes on from the typed letters, and ends on this rod, which needs one.
@@ -65,11 +69,14 @@ pub fn rods_open_to(game: Game, typed: Str) -> List<Rod> {
 
 fn can_afford_to_reach(game: Game, spot: Spot, typed: Str) -> Bool {
   claim result == (any word in solver.words_ending_at(spot) {
-    word.starts_with(typed) and game.bolt.cost_of(word) <= game.charge_left()
+    word.starts_with(typed)
+      and steers_clear(word, game.storm.balloons)
+      and game.bolt.cost_of(word) <= game.charge_left()
   })
 
   for word in solver.words_ending_at(spot) {
-    if word.starts_with(typed) and game.bolt.cost_of(word) <= game.charge_left() { return true }
+    if not word.starts_with(typed) or is_blocked(word, game.storm.balloons) { continue }
+    if game.bolt.cost_of(word) <= game.charge_left() { return true }
   }
 
   false

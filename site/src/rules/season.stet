@@ -29,7 +29,7 @@ pub fn storm_numbered(number: StormNumber) -> Storm {
     known = if number == 1 {
       first_words
     } else {
-      solver.cheapest_words(scatter_rods(edit dice)) else continue
+      solver.cheapest_words(scatter_rods(edit dice), []) else continue
     }
 
     if Storm.around(known, spare_charge(number)) is some(made) and is_worth_playing(made) {

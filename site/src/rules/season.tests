@@ -22,7 +22,7 @@ expect published.storm_count() == storm_count
 test "every storm is won by its known words, and by nothing cheaper" {
   made = storm_numbered(each(1..=storm_count))
   expect Game.after(made, made.answer.words).is_won()
-  cheapest = Game.after(made, solver.cheapest_words(made.rods) else [])
+  cheapest = Game.after(made, solver.cheapest_words(made.rods, made.balloons) else [])
   expect cheapest.is_won() and cheapest.bolt.spent() == made.answer.spent()
   expect made.rods.all(rod => rod.column.abs() <= 9 and 4 <= rod.row <= 6)
   for i in 1..5 { expect made.rods[i].column - made.rods[i - 1].column >= 3 }

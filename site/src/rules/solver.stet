@@ -1,5 +1,6 @@
 // Finds the cheapest words that reach some rods. A storm doesn't have to trust this search, since
 // its rods are put wherever the words end.
+import ./balloons { is_blocked }
 import ./bolt { Bolt }
 import ./path { Spot, spot_after }
 import ./words
@@ -33,12 +34,14 @@ data Plan { cost: Int = 0, words: List<Text> = [] }
 // The cheapest plan for each set of rods that can be reached.
 type Plans = Map<Int, Plan>
 
-// Returns a word for each rod, in the rods' order, or none if some rod can't be reached. The
-// segments of `paid` cost nothing.
-pub fn cheapest_words(rods: [Spot], paid: Bolt = Bolt()) -> List<Text>? {
+// Returns an unblocked word for each rod, in the rods' order, or none if some rod can't be reached.
+// The segments of `paid` cost nothing.
+pub fn cheapest_words(rods: [Spot], balloons: [Spot], paid: Bolt = Bolt()) -> List<Text>? {
   var candidates = List<Candidate>()
   for i, rod in rods {
-    for word in words_ending_at(rod) { candidates.push(Candidate { word, rods: 1 << i }) }
+    for word in words_ending_at(rod) {
+      if not is_blocked(word, balloons) { candidates.push(Candidate { word, rods: 1 << i }) }
+    }
   }
 
   candidates.sort_by(candidate => candidate.word[..])
