@@ -39,7 +39,7 @@ var reply: Advice? = none
 // How many times the player has asked to see the flash again.
 pub var encores = 0
 
-live next_step = advice.between_words(@game, @number == 1)
+live next_step = advice.between_words(@game, @number)
 
 pub live message = if @reply is some(reply) {
   reply

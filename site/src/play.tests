@@ -1,5 +1,5 @@
 import json
-import test_tabs { BrowserTab, css, wait }
+import test_tabs { BrowserTab, css, role, wait }
 import ./player { charge, message, open_game, play_words, press_keys, words_played }
 import ./rules/progress { Attempt, Progress }
 import ./rules/published
@@ -53,7 +53,7 @@ test "a win can be shared, leads on to the next storm, and keeps its stars" {
 test "a link opens the storm that was published under its number" {
   set_time_limit(120s)
   tab = open_game()
-  for number in [2, 17, 57, 100] {
+  for number in [2, 17, 57, 100, 101, 150] {
     tab.visit("/?storm={number}")
     was = published.storm(number)
     expect tab.texts(css(".aim")) == was.rods
@@ -63,7 +63,7 @@ test "a link opens the storm that was published under its number" {
 
 test "an address that names no storm opens the first" {
   set_time_limit(120s)
-  expect open_game("/?storm={each("0", "101", "thunder")}").is_visible("Storm 1")
+  expect open_game("/?storm={each("0", "151", "thunder")}").is_visible("Storm 1")
 }
 
 test "saved words that break the rules are left out" {
@@ -73,6 +73,50 @@ test "saved words that break the rules are left out" {
   tab.store(:local, "progress", `{"attempts":[[1,{"words":` + words + `}]]}`)
   tab.reload()
   expect words_played(tab) == ["STORM", "BREEZE", "CLOUDY"]
+}
+
+test "storm 101 explains its balloons, and refuses a word that hits one" {
+  set_time_limit(120s)
+  tab = open_game("/?storm=101")
+  expect message(tab) == "No letter may land on a balloon, so steer your words around them."
+  tab.type("Your word", "storm")
+  expect message(tab) == "STO hits a balloon." and tab.count(css(".rods .open")) == 0
+  tab.press("enter")
+  expect message(tab) == "STO hits a balloon." and charge(tab) == "19 charge left 0 of 19 spent"
+  tab.type("Your word", "st")
+  expect tab.texts(css(".open .tower")) == ["Lighthouse", "Steeple", "Castle", "Mast"]
+  tab.visit("/?storm=1")
+  tab.type("Your word", "storm")
+  expect message(tab) == "STORM reaches the Steeple for 5 charge. Press Enter."
+}
+
+test "a player is warned when only blocked words could finish" {
+  set_time_limit(120s)
+  tab = open_game("/?storm=101")
+  play_words(tab, "stare sticky light")
+  expect charge(tab) == "5 charge left 14 of 19 spent"
+  expect message(tab).ends_with("Too little charge is left to finish, so remove a word.")
+  tab.type("Your word", "cloudy")
+  expect message(tab) == "C hits a balloon."
+  tab.visit("/?storm=1")
+  play_words(tab, "stare sticky light")
+  expect message(tab) == "Added LIGHT for 5 charge. Fork from the bolt to reach another rod."
+}
+
+test "a saved word that's blocked is left out, and isn't damage" {
+  set_time_limit(120s)
+  tab = open_game()
+  save = `{"latest":101,"attempts":[[101,{"words":["STEAD","STORM","SNAG"],"stars":0,"hints":0}],`
+    + `[1,{"words":["STORM"],"stars":3,"hints":2}]]}`
+  tab.store(:local, "progress", save)
+  tab.reload()
+  expect tab.is_visible("Storm 101") and words_played(tab) == ["STEAD", "SNAG"]
+  expect charge(tab) == "11 charge left 8 of 19 spent" and tab.texts(role(:alert)).join("") == ""
+  tab.click("Storm 101")
+  tab.click("Storm 1, 3 stars")
+  expect words_played(tab) == ["STORM"]
+  play_words(tab, "stare stow stork sticky")
+  expect tab.has_text(css(".victory"), "You spent 14 charge and 2 hints,")
 }
 
 test "two tabs grow the same bolt, and draw on the same charge" {

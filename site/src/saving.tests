@@ -46,7 +46,7 @@ test "one damaged entry starts afresh, and the other storms are kept" {
 
 test "a latest storm that can't be read is the first, and the entries are kept" {
   set_time_limit(120s)
-  tab = open_save(`{"latest":101,"attempts":[7,[1,{"words":["STORM"],"stars":3,"hints":0}]]}`)
+  tab = open_save(`{"latest":151,"attempts":[7,[1,{"words":["STORM"],"stars":3,"hints":0}]]}`)
   expect words_played(tab) == ["STORM"] and charge(tab) == "14 charge left 5 of 19 spent"
   expect alert(tab) == some_lost
   tab.click("Storm 1")

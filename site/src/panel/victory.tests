@@ -47,16 +47,35 @@ test "the sky doesn't flash for someone who asks for less motion" {
   }
 }
 
-test "the last storm saves the stars that it shows, and leads to no other" {
+test "storm 100 saves the stars that it shows, and leads on to the second season" {
   set_time_limit(120s)
   tab = open_game("/?storm=100")
   play_words(tab, "barn barge barb bale blob bloody")
   expect tab.has_text(css(".victory"), "You spent 15 charge. It can be done for 14,")
   expect tab.name_of(css(".victory .stars")) == "2 of 3 stars"
-  expect tab.texts(css(".victory button")) == ["Flash again", "Copy result"]
   tab.reload()
-  tab.click("Storm 100")
+  tab.click("Next storm")
+  tab.click("Storm 101")
   expect tab.is_visible("Storm 100, 2 stars") and tab.is_visible("Storm 1, 0 stars")
+}
+
+test "the last storm can be shared, and leads to no other" {
+  set_time_limit(120s)
+  tab = open_game("/?storm=150")
+  play_words(tab, "decree doze dome denim donkey")
+  expect tab.texts(css(".victory button")) == ["Flash again", "Copy result"]
+  tab.click("Copy result")
+  copied = tab.copied() else ""
+  expect copied.starts_with("Forked Word Lightning, storm 150: ★★★ for 18 charge")
+  expect copied.ends_with("/?storm=150")
+}
+
+test "among balloons, a win is measured against the cheapest unblocked bolt" {
+  set_time_limit(120s)
+  tab = open_game("/?storm=101")
+  play_words(tab, "stare sticky fort forth stain")
+  expect tab.has_text(css(".victory"), "You spent 16 charge. It can be done for 15,")
+  expect tab.name_of(css(".victory .stars")) == "2 of 3 stars"
 }
 
 test "on a phone, a second tap on Enter doesn't undo the win" {

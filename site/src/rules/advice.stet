@@ -4,6 +4,7 @@ import ./game { Game }
 import ./hint
 import ./path { spot_after }
 import ./rods { rods_of, rods_open_to }
+import ./season { StormNumber }
 import ./words
 
 pub type Tone = plain | good | bad
@@ -30,15 +31,16 @@ pub fn on_refused(game: Game, typed: Str) -> Advice {
   Advice { text: "{typed} isn't in the list, whose words have 4 to 6 letters.", tone: :bad }
 }
 
-// What to do next, while nothing is typed. The first storm leads the player by the hand.
-pub fn between_words(game: Game, is_first_storm: Bool) -> Advice {
+// What to do next, while nothing is typed. Each season's first storm teaches what's new in it.
+pub fn between_words(game: Game, number: StormNumber) -> Advice {
   if not hint.can_finish(game) {
     return Advice { text: "Too little charge is left to finish, so remove a word.", tone: :bad }
   }
 
   text = match game.bolt.words {
-    [] if is_first_storm => "Try typing STORM, and watch each letter bend the bolt."
-    ["STORM"] if is_first_storm => "Now try STORK, which shares its trunk."
+    [] if number == 1 => "Try typing STORM, and watch each letter bend the bolt."
+    ["STORM"] if number == 1 => "Now try STORK, which shares its trunk."
+    [] if number == 101 => "No letter may land on a balloon, so steer your words around them."
     [] => "Look for a beginning that keeps many rods glowing."
     else => "Fork from the bolt to reach another rod."
   }

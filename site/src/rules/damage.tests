@@ -44,7 +44,7 @@ test "each kind of bad entry is left out" {
 }
 
 test "a bad latest storm is the first, and costs no entry" {
-  latest = each("0", "101", "2.5", "null", `"2"`, "[2]", "1e999")
+  latest = each("0", "151", "2.5", "null", `"2"`, "[2]", "1e999")
   rest = rest_of(`{"latest":` + latest + `,"attempts":[` + sound_entry + "]}")
   expect rest.latest == 1 and rest.attempt(1) == sound_attempt
 }

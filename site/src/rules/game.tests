@@ -1,3 +1,5 @@
+import ./season { storm_numbered }
+
 // These need S, ST, STO, STOR, STORM, STORK, STA, STAG, STOW, STON and STONY, which make 11.
 const known: List<Text> = ["STAG", "STOW", "STORM", "STORK", "STONY"]
 
@@ -60,12 +62,8 @@ test "a rod shows its earliest word, through a replay and until that's taken bac
   expect Game.after(game.storm, game.bolt.words).word_at(spot_after("START")) == "STARE"
 }
 
-// The first storm's rods and charge, with balloons where C and STO land.
-pub fn among_balloons(played: [Text]) -> Game {
-  pair = [Spot { column: -2, row: 1 }, Spot { column: 0, row: 3 }]
-  made = Storm.around(["STEAD", "SNAG", "STEAK", "SNAKE", "STICKY"], 4, pair)
-  Game.after(made else panic("these words steer clear"), played)
-}
+// Storm 101 has the first storm's rods and charge, with balloons where C and STO land.
+pub fn among_balloons(played: [Text]) -> Game { Game.after(storm_numbered(101), played) }
 
 test "a blocked word is refused for no charge, and for that reason before its cost" {
   var game = among_balloons(["STARE", "STICKY", "LIGHT"])

@@ -57,13 +57,14 @@ test "the hints ask for no word back that the player could have kept" {
 
 test "a hint keeps the typed letters just when a cheapest finish has them" {
   set_time_limit(240s)
-  made = storm_numbered(each(1, 2, 30, 100))
+  made = storm_numbered(each(1, 2, 30, 100, 101, 150))
   game = Game.after(made, made.answer.words[..each(0, 3)])
   least = least_total(game)
   needed = made.rods.filter(rod => not game.reaches(rod))
   nearby = words.starting_with(made.answer.words[0].first_bytes(1))
     .filter(word => needed.has(spot_after(word)))
   best = nearby.filter(word => {
+    if solver.touches(word, made.balloons) { return false }
     played = game.bolt.words + [word]
     Bolt.of(played).spent() + solver.least_by_alphabet(made.rods, made.balloons, played) == least
   })
@@ -95,6 +96,18 @@ test "following the hints wins from any position" (number: StormNumber, picks: L
   }
 
   expect game.is_won()
+}
+
+test "hints from an empty bolt never touch a balloon, and win for the least" {
+  set_time_limit(240s)
+  var game = Game(storm_numbered(each(101..=150))), typed = ""
+  for _ in 0..60 {
+    some(:type_letters(letters)) = next_hint(game, typed) else break
+    expect not solver.touches(letters, game.storm.balloons)
+    typed = if letters == typed and game.play(letters) { "" } else { letters }
+  }
+
+  expect game.is_won() and game.bolt.spent() == game.storm.answer.spent()
 }
 
 test "a player is warned just when no words could finish" (number: StormNumber, picks: [u16; 5]) {

@@ -39,3 +39,12 @@ test "hints are counted up to the maximum, and stay there" {
     expect progress.attempt(1).hints == 72_057_594_037_927_936
   }
 }
+
+test "either of two trunks earns three stars in storm 101" {
+  var progress = Progress {}, spent = 0
+  for word in each("STEAD SNAG STEAK SNAKE STICKY", "FORGE FORT FORTH GLORY GLOOMY").words() {
+    spent += progress.play(Puzzle(101), word) else panic("the word should be accepted")
+  }
+
+  expect spent == 15 and progress.attempt(101).stars == 3
+}

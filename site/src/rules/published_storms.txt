@@ -1,4 +1,4 @@
-No. | Charge | Least | Rods                                        | A saved game that has three stars
+No. | Charge | Least | Rods                                        | A saved game that has three stars | Balloons, if any
   1 |     19 |    14 | ←7 in 5, ←4 in 4, ←1 in 5, 2→ in 5, 7→ in 6 | STARE STOW STORM STORK STICKY
   2 |     20 |    15 | ←9 in 4, ←5 in 5, 1→ in 4, 5→ in 5, 8→ in 6 | WADE WHEAT WHEY WHOOP WHOLLY
   3 |     20 |    15 | ←8 in 5, ←4 in 4, ↓ in 6, 4→ in 6, 7→ in 4  | BRACE BLEW BROKER BROKEN BLIP
@@ -99,3 +99,53 @@ No. | Charge | Least | Rods                                        | A saved gam
  98 |     15 |    13 | ←7 in 4, ←4 in 5, ←1 in 6, 5→ in 4, 9→ in 5 | STEW STEAM STEAMY SLOP SLIMY
  99 |     15 |    13 | ←7 in 4, ←4 in 4, ↓ in 4, 5→ in 6, 8→ in 5  | STAG STOW STIR STOCKY STINK
 100 |     16 |    14 | ←9 in 5, ←6 in 4, ←2 in 4, 2→ in 4, 6→ in 6 | BARGE BARB BALE BLOB BLOODY
+101 |     19 |    15 | ←7 in 5, ←4 in 4, ←1 in 5, 2→ in 5, 7→ in 6 | STEAD SNAG STEAK SNAKE STICKY     | ←2 in 1, ↓ in 3
+102 |     19 |    15 | ←7 in 5, ←2 in 5, 1→ in 6, 5→ in 4, 8→ in 5 | TRAWL THROW THRONG THIS THICK     | ←2 in 2, 1→ in 3
+103 |     21 |    17 | ←7 in 6, ←3 in 4, 1→ in 5, 4→ in 5, 9→ in 6 | REDUCE REDO RELIC REPLY REJOIN    | 1→ in 2, ←2 in 3
+104 |     21 |    17 | ←9 in 6, ←4 in 5, ↓ in 6, 4→ in 4, 7→ in 4  | BUFFER BURST BUCKET BOOM BOOK     | ←5 in 3, 5→ in 3
+105 |     21 |    17 | ←8 in 6, ←4 in 5, ↓ in 4, 5→ in 4, 9→ in 6  | FAUCET FAUNA FIRM FILL FINISH     | ←1 in 1, ↓ in 2
+106 |     20 |    17 | ←9 in 6, ←2 in 5, 1→ in 4, 4→ in 6, 9→ in 5 | SCRAWL SLANG SLAP SLIGHT SLIMY    | 2→ in 3, 7→ in 3
+107 |     18 |    15 | ←9 in 4, ←6 in 5, ←2 in 6, 2→ in 4, 7→ in 6 | WART WORSE WARMLY WOOL WOOLLY     | ←4 in 2, ←7 in 3
+108 |     17 |    14 | ←7 in 6, ←3 in 5, ↓ in 4, 4→ in 4, 8→ in 4  | PEWTER PURGE PURE PUNT PUNY       | ←1 in 1, ↓ in 2
+109 |     21 |    18 | ←9 in 6, ←5 in 5, 2→ in 6, 5→ in 4, 9→ in 5 | CARESS CARRY CHAPEL CHOP CHILL    | 3→ in 1, ↓ in 2, ←5 in 3
+110 |     21 |    18 | ←8 in 5, ←5 in 6, ↓ in 4, 3→ in 5, 9→ in 6  | FAVOR FIERCE FIRM FINAL FINISH    | ↓ in 2, 3→ in 2, ←4 in 3
+111 |     20 |    17 | ←9 in 4, ←4 in 5, ←1 in 4, 3→ in 6, 7→ in 6 | WADE WORLD WELL WOOLEN WOOLLY     | ←4 in 2, ←7 in 3, ←2 in 3
+112 |     21 |    18 | ←8 in 4, ←5 in 5, 1→ in 6, 4→ in 5, 8→ in 6 | SWAB SWIFT SPONGE SPELL SPOKEN    | ↓ in 2, 2→ in 2, ←6 in 3
+113 |     21 |    18 | ←9 in 6, ←5 in 4, ←1 in 6, 3→ in 5, 7→ in 4 | BUFFER BEAT BEAUTY BUNCH BOOK     | ←3 in 2, 6→ in 2, 5→ in 3
+114 |     19 |    16 | ←6 in 4, ←3 in 5, 1→ in 6, 5→ in 4, 8→ in 6 | CLAW CLANG CHORUS CHOP CLINIC     | ←5 in 2, ←2 in 2, 2→ in 2
+115 |     22 |    19 | ←7 in 5, ←3 in 6, 2→ in 4, 6→ in 6, 9→ in 6 | DRESS DREAMY DIME DIMPLE DOMINO   | ←1 in 1, ←3 in 2, ←2 in 3
+116 |     20 |    17 | ←9 in 6, ←6 in 4, 1→ in 5, 5→ in 6, 9→ in 6 | RECEDE REED RELIC RELISH REJOIN   | 1→ in 2, 3→ in 2, 2→ in 3
+117 |     19 |    16 | ←8 in 6, ←5 in 4, ←1 in 6, 4→ in 4, 9→ in 5 | BUFFET BEAT BEAUTY BULL BULKY     | ←4 in 2, 1→ in 2, 3→ in 2
+118 |     18 |    15 | ←7 in 6, ←2 in 5, 1→ in 5, 5→ in 4, 9→ in 4 | PREFER PROVE PRONG PLOT PLOY      | ←1 in 1, 1→ in 2, ←3 in 3
+119 |     20 |    17 | ←8 in 6, ←4 in 4, 1→ in 5, 5→ in 5, 9→ in 6 | COFFEE COVE CHAIR CHAIN COLONY    | ←1 in 1, ←4 in 2, ←2 in 3
+120 |     17 |    14 | ←7 in 4, ←4 in 4, ↓ in 4, 3→ in 5, 7→ in 6  | GROW GRAY GRIM GRIMY GLOOMY       | ←2 in 1, ←5 in 3, ↓ in 3
+121 |     17 |    14 | ←7 in 6, ←4 in 4, 1→ in 4, 5→ in 4, 9→ in 5 | LARDER LARD LADY LUCK LUMPY       | 1→ in 2, 2→ in 3, 7→ in 3
+122 |     21 |    18 | ←9 in 6, ←3 in 5, ↓ in 4, 4→ in 5, 8→ in 6  | FERVOR FLORA FELL FLAKY FLOPPY    | ←2 in 1, ↓ in 3, 3→ in 3
+123 |     18 |    15 | ←8 in 6, ←4 in 4, ←1 in 4, 4→ in 4, 9→ in 5 | SEABED SEWN SLOW SLIT SLIMY       | 2→ in 1, ←3 in 3, ↓ in 3, 2→ in 3
+124 |     20 |    17 | ←8 in 5, ←5 in 5, ←1 in 4, 2→ in 4, 9→ in 6 | DRAWL DRAPE DAMP DRIP DOMINO      | ←5 in 2, 1→ in 2, 3→ in 2, 2→ in 3
+125 |     20 |    17 | ←7 in 6, ←4 in 5, ←1 in 6, 5→ in 4, 9→ in 5 | MARROW MADAM MARKET MIND MINTY    | ←1 in 1, ←4 in 2, ↓ in 2, 5→ in 3
+126 |     20 |    18 | ←7 in 6, ←2 in 6, 2→ in 5, 5→ in 5, 9→ in 4 | PARADE PARENT POLAR POKER PONY    | ←1 in 1, 1→ in 1, 6→ in 2, ←1 in 3
+127 |     20 |    18 | ←9 in 5, ←5 in 5, ←1 in 4, 5→ in 6, 8→ in 6 | FACET FALSE FALL FINITE FILTHY    | ←3 in 2, ←1 in 2, 2→ in 2, ←6 in 3
+128 |     20 |    18 | ←8 in 5, ←5 in 6, ←1 in 4, 3→ in 6, 7→ in 6 | WHARF WOLVES WHIZ WOOLEN WOOLLY   | ←1 in 1, ↓ in 2, 2→ in 2, ←5 in 3
+129 |     16 |    14 | ←6 in 5, ←3 in 6, 1→ in 4, 5→ in 4, 8→ in 5 | STATE STATIC SOLD SOLO STINK      | ←3 in 2, 3→ in 2, ←5 in 3, ↓ in 3
+130 |     17 |    15 | ←9 in 5, ←4 in 4, ↓ in 4, 3→ in 5, 7→ in 6  | MACAW MACE MANE MANIA MIGHTY      | ←1 in 1, ↓ in 2, 2→ in 2, ←1 in 3
+131 |     20 |    18 | ←9 in 5, ←3 in 6, ↓ in 5, 4→ in 4, 8→ in 6  | FACET FINGER FIELD FILM FILTHY    | ←4 in 2, ←6 in 3, ←1 in 3, 1→ in 3
+132 |     18 |    16 | ←6 in 4, ←3 in 6, 1→ in 6, 5→ in 4, 8→ in 5 | CASE CASKET CHORUS CHOP CHIMP     | ←2 in 2, 3→ in 2, ←3 in 3, 2→ in 3
+133 |     18 |    16 | ←9 in 4, ←6 in 4, ←2 in 5, 2→ in 5, 7→ in 6 | GAVE GRAM GRAPH GLORY GLOOMY      | ←2 in 1, ←6 in 2, ←3 in 3, 2→ in 3
+134 |     20 |    18 | ←7 in 5, ←3 in 4, ↓ in 4, 4→ in 6, 9→ in 6  | DETER DEEM DOME DAINTY DOMINO     | ←1 in 1, ←5 in 3, ←2 in 3, 2→ in 3
+135 |     18 |    16 | ←9 in 6, ←6 in 5, ←3 in 5, 1→ in 4, 5→ in 4 | WADDLE WORSE WORDY WILT WILY      | ←3 in 1, ←1 in 2, ←5 in 3, ←3 in 3
+136 |     20 |    18 | ←8 in 6, ←5 in 6, ←1 in 5, 3→ in 4, 6→ in 6 | BLAZER BANTER BLAME BANK BLOODY   | ←2 in 2, ↓ in 2, ←3 in 3, 1→ in 3
+137 |     21 |    19 | ←9 in 5, ←6 in 5, ←2 in 6, 1→ in 6, 9→ in 4 | MACAW MERGE MARKER MARINA MILL    | ←3 in 2, 4→ in 2, ←7 in 3, ←5 in 3
+138 |     20 |    18 | ←8 in 5, ←5 in 4, ↓ in 4, 3→ in 6, 8→ in 6  | REACT REST RISE RECKON RICHLY     | ←3 in 1, ←1 in 1, ←4 in 2, ←2 in 2
+139 |     20 |    18 | ←8 in 4, ←5 in 4, ←1 in 5, 3→ in 6, 8→ in 6 | CARD CRAM CRUSH CRANKY CLINIC     | ←5 in 2, ←3 in 2, ←7 in 3, ←2 in 3, 1→ in 3
+140 |     20 |    18 | ←7 in 5, ←3 in 6, 1→ in 6, 4→ in 4, 8→ in 5 | DETER DETOUR DIESEL DISH DIMLY    | ←2 in 2, 4→ in 2, ←5 in 3, 2→ in 3, 5→ in 3
+141 |     18 |    16 | ←9 in 5, ←4 in 6, ←1 in 4, 2→ in 4, 6→ in 6 | WALTZ WALLET WHIZ WHOM WHIMSY     | ←1 in 1, 1→ in 1, ←3 in 2, 2→ in 2, ←7 in 3
+142 |     17 |    15 | ←6 in 4, ←3 in 5, 1→ in 4, 4→ in 4, 9→ in 6 | BUFF BUGGY BULB BULL BISHOP       | ←5 in 2, ←1 in 2, ←4 in 3, ←2 in 3, 6→ in 3
+143 |     19 |    17 | ←9 in 5, ←5 in 6, ←2 in 4, 2→ in 4, 6→ in 6 | GRASS GOLFER GOLF GULL GUILTY     | ←2 in 1, 1→ in 2, ←6 in 3, ←4 in 3, 3→ in 3
+144 |     21 |    19 | ←8 in 6, ←5 in 6, ↓ in 4, 6→ in 6, 9→ in 5  | LARGER LATTER LAND LIQUID LANKY   | ←3 in 1, ←1 in 1, 1→ in 2, ←5 in 3, 8→ in 3
+145 |     21 |    19 | ←7 in 6, ←3 in 5, 2→ in 5, 6→ in 4, 9→ in 6 | PEWTER PURGE PETTY PUMP PULLEY    | ←1 in 1, 4→ in 2, ←6 in 3, ←1 in 3, 2→ in 3
+146 |     19 |    17 | ←7 in 6, ←4 in 5, ↓ in 5, 3→ in 4, 6→ in 6  | MARROW MADAM MAKER MALL MAKING    | ←1 in 1, ↓ in 2, ←6 in 3, ←1 in 3, 2→ in 3
+147 |     20 |    18 | ←8 in 5, ←5 in 4, ←2 in 6, 3→ in 6, 6→ in 6 | TREAD TREE TALLER TRIPOD TRICKY   | ←3 in 1, ←4 in 2, ←2 in 2, 1→ in 2, ←3 in 3
+148 |     18 |    16 | ←8 in 6, ←4 in 4, ←1 in 5, 4→ in 4, 9→ in 5 | LARGER LEAF LEAFY LEEK LUMPY      | ←1 in 1, ←4 in 2, 6→ in 2, ←3 in 3, 2→ in 3
+149 |     21 |    19 | ←9 in 6, ←4 in 5, 2→ in 6, 5→ in 4, 9→ in 6 | HAZARD HEARD HOLDER HOLD HOCKEY   | ←3 in 1, ←1 in 1, ←4 in 2, ←5 in 3, 2→ in 3
+150 |     20 |    18 | ←9 in 6, ←5 in 4, ↓ in 4, 4→ in 5, 8→ in 6  | DECREE DOZE DOME DENIM DONKEY     | ←6 in 2, ←4 in 2, ←1 in 2, ←2 in 3, 4→ in 3

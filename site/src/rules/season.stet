@@ -1,12 +1,20 @@
 // The numbered storms. A number always gives the same storm, so it can be saved or shared.
 import random
 import ./path { Spot }
+import ./second_season
 import ./solver
 import ./storm { Storm, rod_count, rod_gap }
 import ./words
 
-pub const storm_count = 100
+pub const storm_count = 150
 pub type StormNumber = Int where 1 <= it <= storm_count
+
+pub table Season | first_storm: StormNumber | last_storm: StormNumber {
+  first          | 1                        | 100
+  second         | 101                      | 150
+}
+
+pub fn Season.has(self, number: Int) -> Bool { @first_storm <= number <= @last_storm }
 
 const farthest_column = 9
 
@@ -15,14 +23,22 @@ const first_words: List<Text> = ["STARE", "STOW", "STORM", "STORK", "STICKY"]
 
 // How much more charge a storm gives than its cheapest bolt needs.
 table spare_charge(number: StormNumber) -> u8 {
-  1..=5   => 5
-  6..=20  => 4
-  21..=60 => 3
-  else    => 2
+  1..=5     => 5
+  6..=20    => 4
+  21..=60   => 3
+  61..=100  => 2
+  101..=105 => 4
+  106..=125 => 3
+  else      => 2
 }
 
 pub fn storm_numbered(number: StormNumber) -> Storm {
   claim result.spare() == spare_charge(number)
+  claim if number <= 100 { result.balloons.is_empty() }
+
+  if Season.second.has(number) {
+    return second_season.storm_numbered(number, spare_charge(number))
+  }
 
   var dice = random.new(number)
   loop {
@@ -61,9 +77,9 @@ fn is_worth_playing(made: Storm) -> Bool {
   has_one_trunk and has_every_height and needs_sharing
 }
 
-// A later storm never has more charge to spare, and every storm has room for a two-star bolt.
+// Within a season, a later storm never has more charge to spare. Each has room for a two-star bolt.
 pub proof fn spare_charge_never_rises(earlier: StormNumber, later: StormNumber) {
-  require earlier <= later
+  require earlier <= later and (later <= 100 or earlier > 100)
 
   claim if storm_numbered(earlier) returns easier and storm_numbered(later) returns harder {
     2 <= harder.spare() <= easier.spare()

@@ -12,6 +12,7 @@ test "every storm is still the one that was published, and its saved game still 
   number = each(1..=storm_count)
   (made, was) = (storm_numbered(number), published.storm(number))
   expect made.rods.map(rod => "{with_arrow(rod.column)} in {rod.row}") == was.rods
+  expect made.balloons.map(it => "{with_arrow(it.column)} in {it.row}") == was.balloons
   expect made.charge == was.charge and made.answer.spent() == was.least
   saved = Game.after(made, was.words)
   expect saved.is_won() and saved.bolt.spent() == was.least
@@ -28,9 +29,11 @@ test "every storm is won by its known words, and by nothing cheaper" {
   for i in 1..5 { expect made.rods[i].column - made.rods[i - 1].column >= 3 }
 }
 
-test "no two storms have the same rods" {
+test "no two storms have the same rods, except that 101 has the first storm's" {
   var seen = Set<List<Spot>>()
-  for number in 1..=storm_count { expect seen.add(storm_numbered(number).rods) }
+  for number in 1..=storm_count {
+    expect seen.add(storm_numbered(number).rods) == (number != 101)
+  }
 }
 
 test "the charge to spare falls from 5 to 2" {

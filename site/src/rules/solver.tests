@@ -79,10 +79,14 @@ data Ending { word: Text, costs: List<Int> }
 // Finds the least cost another way, with no tree and no Bolt, and fast enough for every storm. In
 // alphabetical order, a word pays for what neither the one before it nor a paid word shares.
 pub fn least_by_alphabet(rods: [Spot], balloons: [Spot], paid: [Text]) -> Int {
+  least_among(words.all, rods, balloons, paid)
+}
+
+pub fn least_among(allowed: [Text], rods: [Spot], balloons: [Spot], paid: [Text]) -> Int {
   sets = 1 << rods.size
   no_words = List.filled_by(sets, set => if set == 0 { 0 } else { out_of_reach })
   var endings: List<Ending> = [Ending { word: "", costs: no_words }]
-  for word in words.all {
+  for word in allowed {
     rod = rods.find(spot_after(word)) else continue
     if touches(word, balloons) { continue }
     free = paid.map(other => shared_letters(word, other)).max() else 0
