@@ -1,3 +1,6 @@
+h3 { display: flex; align-items: baseline; justify-content: space-between; margin: 0 0 0.5rem; font-size: 1rem }
+h3 small { color: var(--gold); font-weight: 400; white-space: nowrap }
+
 .season { display: grid; grid-template-columns: repeat(auto-fill, minmax(2.8rem, 1fr)); gap: 0.3rem }
 
 .season button {

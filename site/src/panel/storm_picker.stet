@@ -1,7 +1,7 @@
-// The season's storms, with the stars that each has earned.
+// Both seasons' storms, with the stars that each has earned.
 import widgets/dialog
 import ../play
-import ../rules/season { storm_count }
+import ../rules/season { Season }
 import ./victory { Stars }
 
 pub view StormPicker(on.close) {
@@ -11,10 +11,21 @@ pub view StormPicker(on.close) {
       <button class="end" on.click={on.close()}>"Close"</button>
     </header>
     <p class="muted">
-      "Later storms leave you less charge to spare. Each keeps its words while you're away."
+      "In both seasons, later storms leave you less charge to spare. "
+      "Each keeps its words while you're away."
     </p>
+    for season in Season.all { <SeasonGrid season={season} on.choose={on.close()}/> }
+  </dialog.Dialog>
+}
+
+view SeasonGrid(season: Season, on.choose) {
+  <section>
+    <h3>
+      <span>{season.title}</span>
+      <small>"{play.progress.stars_in(season)} of {3 * season.storms().size} stars"</small>
+    </h3>
     <div class="season">
-      for number in 1..=storm_count {
+      for number in season.storms() {
         stars = play.progress.attempt(number).stars
         <button
           aria-label="Storm {number}, {stars.with_noun("star", "stars")}"
@@ -22,7 +33,7 @@ pub view StormPicker(on.close) {
           autofocus={number == play.number}
           on.click={
             play.go_to(number)
-            on.close()
+            on.choose()
           }
         >
           <b>{number}</b>
@@ -30,5 +41,5 @@ pub view StormPicker(on.close) {
         </button>
       }
     </div>
-  </dialog.Dialog>
+  </section>
 }

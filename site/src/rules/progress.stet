@@ -3,7 +3,7 @@
 import json { Json }
 import ./game { Game }
 import ./score { rate }
-import ./season { Puzzle, StormNumber }
+import ./season { Puzzle, Season, StormNumber }
 
 type StarCount = Int where 0 <= it <= 3
 
@@ -18,6 +18,10 @@ pub data Progress { latest: StormNumber = 1, attempts: Map<Int, Attempt> = Map()
 pub Progress is Json
 
 pub fn Progress.attempt(self, number: Int) -> Attempt { @attempts.get(number) else Attempt {} }
+
+pub fn Progress.stars_in(self, season: Season) -> Int {
+  season.storms().sum(number => Int(@attempt(number).stars))
+}
 
 // A move in one storm costs no stars, and changes no hints and no other storm.
 spec fn keeps_the_rest(before: Progress, after: Progress, number: Int) -> Bool {

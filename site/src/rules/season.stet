@@ -9,9 +9,15 @@ import ./words
 pub const storm_count = 150
 pub type StormNumber = Int where 1 <= it <= storm_count
 
-pub table Season | first_storm: StormNumber | last_storm: StormNumber {
-  first          | 1                        | 100
-  second         | 101                      | 150
+pub table Season | title: Str | first_storm: StormNumber | last_storm: StormNumber {
+  first | "First season" | 1 | 100
+  second | "Second season: balloons" | 101 | 150
+}
+
+pub fn Season.storms(self) -> List<StormNumber> {
+  var numbers = List<StormNumber>()
+  for number in @first_storm..=@last_storm { numbers.push(number) }
+  numbers
 }
 
 pub fn Season.has(self, number: Int) -> Bool { @first_storm <= number <= @last_storm }
