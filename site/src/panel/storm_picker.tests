@@ -21,3 +21,11 @@ test "each season adds up its own stars, and none of its storms is locked" {
   tab.click("Storm 149, 0 stars")
   expect tab.address() == "/?storm=149"
 }
+
+test "only the stars that have been earned are solid" {
+  set_time_limit(120s)
+  tab = open_game()
+  tab.store(:local, "progress", `{"attempts":[[1,{"stars":3}],[2,{"stars":1}]]}`)
+  tab.click("Storm 1")
+  expect tab.texts(css(".season .stars"))[..3] == ["★★★", "★☆☆", "☆☆☆"]
+}

@@ -20,4 +20,4 @@ h2 { margin: 0; font: italic 400 2.1rem var(--font-heading) }
 p { margin: 0; color: var(--faint); text-wrap: balance }
 
 .stars { color: var(--gold) }
-.unearned { color: var(--edge) }
+.unearned { color: #7c80b0 }

@@ -71,6 +71,6 @@ action copy_result(stars: Int) {
 
 pub view Stars(count: Int) {
   <span class="stars" role="img" aria-label="{count} of 3 stars">
-    {"★".repeat(count)}<span class="unearned">{"★".repeat(3 - count)}</span>
+    {"★".repeat(count)}<span class="unearned">{"☆".repeat(3 - count)}</span>
   </span>
 }
