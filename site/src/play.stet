@@ -23,6 +23,7 @@ pub live is_muted = @muting.value
 pub var number: StormNumber = number_in_address() else @progress.latest
 live puzzle = Puzzle(@number)
 pub live game = Game.after(@puzzle.storm, @progress.attempt(@number).words)
+pub live balloons = @puzzle.storm.balloons
 pub live rods = rods_of(@game)
 
 // The field keeps its letters in the case that they were typed in, so that its caret stays put.

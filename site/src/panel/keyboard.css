@@ -43,5 +43,9 @@ input::placeholder { font-size: 1rem; font-weight: 400; letter-spacing: 0; text-
 .key.left small { color: var(--bend-left) }
 .key.paid { border-color: var(--spark); background: #3d3785; box-shadow: 0 0 0.6rem #8f86ff88 }
 .key.dead { border-color: transparent; background: none; opacity: 0.5 }
+.key.blocked { position: relative; border-color: var(--alarm); background: #4d1f3a }
+.key.blocked.dead { opacity: 0.7 }
+.mark { position: absolute; top: -0.3rem; right: -0.2rem; color: var(--alarm) }
+.mark :global(svg) { display: block; width: 0.9rem; height: 0.9rem; fill: currentColor }
 .key.broad { flex: 1; font-size: 0.8rem }
 .key.ready { border-color: var(--gold); background: var(--gold); color: var(--night) }

@@ -1,7 +1,7 @@
 // The field for a word, and the keyboard that shows how each letter bends the bolt.
 import icons { Icon }
 import ../play
-import ../rules/path { bend, with_arrow }
+import ../rules/path { bend, spot_after, with_arrow }
 import ../rules/words
 
 const rows: List<Text> = ["QWERTYUIOP", "ASDFGHJKL", "ZXCVBNM"]
@@ -75,6 +75,8 @@ view Key(letter: u8) {
   live next = "{play.typed}{@name}"
   live amount = bend(letter).abs()
   live goes_left = bend(letter) < 0
+  live hits_balloon = play.balloons.has(spot_after(@next))
+  live warning = if @hits_balloon { ", hits a balloon" } else { "" }
 
   // Tab skips these, since anyone who has a Tab key has the letters too.
   <button
@@ -84,10 +86,12 @@ view Key(letter: u8) {
     class.left={@goes_left}
     class.paid={play.game.bolt.segments.has(@next)}
     class.dead={not words.can_begin(@next)}
-    aria-label="{@name}, {@amount} {if @goes_left { "left" } else { "right" }}"
+    class.blocked={@hits_balloon}
+    aria-label="{@name}, {@amount} {if @goes_left { "left" } else { "right" }}{@warning}"
     on.click={play.type_letter(@name)}
   >
     <b>{@name}</b>
     <small>{with_arrow(bend(letter))}</small>
+    if @hits_balloon { <span class="mark"><Icon name={icons.balloon}/></span> }
   </button>
 }

@@ -75,3 +75,17 @@ test "Escape clears the field" {
   press_keys(tab, "s")
   expect tab.value("Your word") == "s"
 }
+
+test "just the keys that would land on a balloon are marked, for screen readers too" {
+  set_time_limit(120s)
+  tab = open_game("/?storm=101")
+  expect tab.texts(css(".key.blocked b")).sorted() == ["A", "C", "D", "R"]
+  expect tab.is_visible("C, 2 left, hits a balloon") and tab.is_visible("O, 2 right")
+  press_keys(tab, "st")
+  expect tab.texts(css(".key.blocked b")).sorted() == ["L", "N", "O", "P"]
+  expect tab.is_visible("C, 2 left") and tab.count(css(".key .mark")) == 4
+  tab.click("O, 2 right, hits a balloon")
+  expect message(tab) == "STO hits a balloon."
+  tab.visit("/?storm=1")
+  expect tab.count(css(".key.blocked")) == 0
+}

@@ -1,5 +1,6 @@
 // The listed words that begin with what's typed, so that nobody has to guess what the list has.
 import ../play
+import ../rules/balloons { is_blocked }
 import ../rules/words
 import ./keyboard { focus_field }
 
@@ -23,7 +24,16 @@ pub view WordList() {
     } else {
       <div class="words" key={play.typed}>
         for word in @found {
-          <button class="plain" tabindex="-1" aria-label="Try {word}" on.click={pick(word, event)}>
+          hits_balloon = is_blocked(word, play.balloons)
+          <button
+            class="plain"
+            class.blocked={hits_balloon}
+            tabindex="-1"
+            aria-label={
+              if hits_balloon { "Try {word}, which hits a balloon" } else { "Try {word}" }
+            }
+            on.click={pick(word, event)}
+          >
             <span>{word.first_bytes(play.typed.size)}</span>{word.strip_prefix(play.typed) else ""}
           </button>
         }

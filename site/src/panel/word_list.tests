@@ -13,3 +13,13 @@ test "the list narrows with each letter, and a click tries a word for free" with
   tab.press("enter")
   expect words_played(tab) == ["STORK"]
 }
+
+test "blocked words are struck through, for screen readers too" with test_tabs {
+  set_time_limit(120s)
+  tab = open_game("/?storm=101")
+  press_keys(tab, "st")
+  struck = tab.texts(css(".words .blocked"))
+  expect struck.has("STOW")
+  expect struck == tab.texts(css(".words button")).filter(word => word.starts_with("STO"))
+  expect tab.is_visible("Try STOW, which hits a balloon") and tab.is_visible("Try STICKY")
+}
