@@ -32,3 +32,6 @@ pub fn Layout.point(self, spot: Spot) -> Point {
 pub fn Layout.origin(self) -> Point { @point(Spot { column: 0, row: 0 }) }
 
 pub fn Layout.badge_radius(self) -> F64 { max(12.0 * @scale(), 8.0) }
+
+// It leaves room for a badge in the next column.
+pub fn Layout.balloon_radius(self) -> F64 { max(20.0 * @scale(), 8.0) }

@@ -2,6 +2,7 @@
 import browser
 import ../rules/game { Game }
 import ../rules/rods { Rod, rods_of }
+import ./balloon
 import ./flash
 import ./guides
 import ./land
@@ -51,14 +52,16 @@ fn Picture.draw_play(self, pen: Pen, rods: [Rod]) {
     }
   }
 
-  feelers = targets.feelers(@layout, @game.bolt, @typed)
+  feelers = targets.feelers(@layout, @game.bolt, @game.storm.balloons, @typed)
   guides.draw_feelers(pen, @layout, feelers, @seconds)
+  @draw_balloons(pen, 0.0)
   lightning.draw_bolt(pen, @layout, @game.bolt, @motion)
   letters.draw_next_letters(pen, @layout, feelers)
   letters.draw_letters(pen, @layout, @motion, rods, @typed)
 }
 
 fn Picture.draw_flash(self, pen: Pen, rods: [Rod], age: F64) {
+  @draw_balloons(pen, flash.glare(age))
   lightning.draw_bolt(pen, @layout, @game.bolt, @motion)
   flash.draw_strike(pen, @layout, @game.bolt, age)
   for rod in rods {
@@ -68,4 +71,9 @@ fn Picture.draw_flash(self, pen: Pen, rods: [Rod], age: F64) {
   pen.global_alpha = flash.letter_opacity(age)
   letters.draw_letters(pen, @layout, @motion, rods, @typed)
   pen.global_alpha = 1
+}
+
+// They go behind the bolt, so that a branch that only passes by doesn't seem to end on one.
+fn Picture.draw_balloons(self, pen: Pen, glare: F64) {
+  for spot in @game.storm.balloons { balloon.draw(pen, @layout, spot, @seconds, glare) }
 }

@@ -2,6 +2,7 @@
 import browser
 import vectors { vec2 }
 import ../play
+import ../rules/path { Spot }
 import ./layout { Layout }
 import ./motion { Motion }
 import ./paint { Pen }
@@ -26,15 +27,27 @@ pub view Sky() {
   >
     <canvas
       role="img"
-      aria-label="A storm, whose bolt reaches {@reached} of five rods"
+      aria-label="A storm, whose bolt reaches {@reached} of five rods{whereabouts(play.balloons)}"
       on.mount={await animate(element)}
     ></canvas>
   </div>
 }
 
+// Where the balloons are, for a screen reader.
+fn whereabouts(balloons: [Spot]) -> Text {
+  if balloons.is_empty() { return "" }
+  places = balloons.map(spot => {
+    side = if spot.column < 0 { "left" } else { "right" }
+    column = if spot.column == 0 { "the middle" } else { "{spot.column.abs()} {side}" }
+    "{column} in row {spot.row}"
+  })
+
+  ". Balloons hang at {places.join(", and at ")}."
+}
+
 fn letters_under(event: PointerEvent) -> Text? {
   if play.game.is_won() { return none }
-  targets.letters_at(try @shown, play.game.bolt, play.typed, vec2(event.x, event.y))
+  targets.letters_at(try @shown, play.game.bolt, play.balloons, play.typed, vec2(event.x, event.y))
 }
 
 fn fork_at(event: PointerEvent) {

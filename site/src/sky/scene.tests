@@ -128,3 +128,53 @@ test "a segment brightens when it's paid for, and again when it's shared" {
   play_words(tab, "stork")
   expect typed + 100 < paid and paid + 100 < trunk_light(tab)
 }
+
+// Whether a balloon's white dot is on this spot, with its red envelope above.
+fn has_balloon(tab: BrowserTab, column: Int, row: Int) -> Bool {
+  (x, y) = (F64(440 + 40 * column), F64(136 + 80 * row))
+  envelope = tab.color_at(css("canvas"), x, y - 12.0)
+  tab.color_at(css("canvas"), x, y).g == 255 and envelope.r > envelope.g + 80
+}
+
+test "each balloon hangs on its own spot, and a screen reader is told where" {
+  set_time_limit(120s)
+  tab = open_game("/?storm=101")
+  wait(1s)
+  expect has_balloon(tab, -2, 1) and has_balloon(tab, 0, 3) and not has_balloon(tab, 2, 1)
+  expect tab.name_of(css("canvas"))
+    .ends_with("rods. Balloons hang at 2 left in row 1, and at the middle in row 3.")
+  tab.visit("/?storm=102")
+  expect tab.name_of(css("canvas")).ends_with("at 2 left in row 2, and at 1 right in row 3.")
+  tab.visit("/?storm=1")
+  wait(1s)
+  expect not has_balloon(tab, 0, 3)
+  expect tab.name_of(css("canvas")) == "A storm, whose bolt reaches 0 of five rods"
+}
+
+test "the flash lights the balloons" {
+  set_time_limit(120s)
+  tab = open_game("/?storm=101")
+  play_words(tab, "stead snag steak snake sticky")
+  wait(1500ms)
+  lit = tab.color_at(css("canvas"), 440.0, 364.0).g
+  wait(5s)
+  expect lit > tab.color_at(css("canvas"), 440.0, 364.0).g + 60 and has_balloon(tab, 0, 3)
+}
+
+test "a balloon sways, unless less motion is asked for" {
+  set_time_limit(120s)
+  is_calm = each(false, true)
+  tab = open_game("/?storm=101")
+  tab.set_reduced_motion(is_calm)
+
+  // Which pixels of a line are the lower balloon's basket.
+  var outlines = Set<List<Bool>>()
+  for _ in 0..3 {
+    wait(1s)
+    outlines.add(
+      List.filled_by(10, i => tab.color_at(css("canvas"), F64(430 + 2 * i), 414.0).r > 140)
+    )
+  }
+
+  expect outlines.all(it => it.has(true)) and (outlines.size == 1) == is_calm
+}

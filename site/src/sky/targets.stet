@@ -1,17 +1,19 @@
 // The letters in the sky that can be clicked: those on the bolt, and those that could come next.
 import vectors { vec2 }
+import ../rules/balloons { is_blocked }
 import ../rules/bolt { Bolt, beginnings }
-import ../rules/path { spot_after }
+import ../rules/path { Spot, spot_after }
 import ../rules/words
 import ./layout { Layout, Point }
 
 // A click at `point` types `letters`.
 pub data Target { letters: Text, point: Point }
 
-// The letters that could be typed next, apart from those that the bolt has already. Those that
-// land on one spot hang in a column, below any badge that's there.
-pub fn feelers(layout: Layout, bolt: Bolt, typed: Str) -> List<Target> {
-  fresh = words.next_steps(typed).filter(step => not bolt.segments.has(step))
+// The letters that could be typed next, apart from those that are blocked or that the bolt has
+// already. Those that land on one spot hang in a column, below any badge that's there.
+pub fn feelers(layout: Layout, bolt: Bolt, balloons: [Spot], typed: Str) -> List<Target> {
+  fresh = words.next_steps(typed)
+    .filter(step => not bolt.segments.has(step) and not is_blocked(step, balloons))
   var found = List<Target>()
   for spot, steps in fresh.group_by(step => spot_after(step)) {
     is_taken = bolt.segments.any(it => spot_after(it) == spot)
@@ -22,18 +24,21 @@ pub fn feelers(layout: Layout, bolt: Bolt, typed: Str) -> List<Target> {
     }
   }
 
-  // Where rows are close, a column can run into a badge. The keyboard still has those letters.
+  // Where rows are close, a column can run into a balloon or a badge. The keyboard still has those
+  // letters.
+  clearance = layout.balloon_radius() + 0.75 * layout.badge_radius()
+  found.retain(it => balloons.all(spot => (layout.point(spot) - it.point).length() > clearance))
   badges = bolt.segments.map(segment => layout.point(spot_after(segment)))
   found.filter(it => badges.all(badge => (badge - it.point).length() > 1.5 * layout.badge_radius()))
 }
 
-pub fn letters_at(layout: Layout, bolt: Bolt, typed: Str, click: Point) -> Text? {
+pub fn letters_at(layout: Layout, bolt: Bolt, balloons: [Spot], typed: Str, click: Point) -> Text? {
   badges = (bolt.segments.keys() + beginnings(words.known_part(typed))).map(letters => Target {
     letters,
     point: layout.point(spot_after(letters)),
   })
 
-  targets = badges + feelers(layout, bolt, typed)
+  targets = badges + feelers(layout, bolt, balloons, typed)
   nearest = try targets.min_by(it => (it.point - click).length().sort_key())
   if (nearest.point - click).length() > 2.0 * layout.badge_radius() { return none }
 
