@@ -2,11 +2,11 @@
 import router
 import storage
 import ./rules/advice { Advice }
+import ./rules/balloons { leader_of }
 import ./rules/game { Game }
 import ./rules/hint { next_hint }
 import ./rules/rods { rods_of, rods_open_to }
 import ./rules/season { Puzzle, StormNumber }
-import ./rules/words
 import ./saving { saved_progress }
 import ./sound { Sound, Speaker }
 
@@ -30,9 +30,7 @@ pub live rods = rods_of(@game)
 pub var field = ""
 pub live typed = if @game.is_won() { "" } else { @field.upper_ascii() }
 pub live open_rods = rods_open_to(@game, @typed)
-
-// The bolt follows the typing only as far as some listed word does.
-pub live leader: Text = words.known_part(@typed)
+pub live leader = leader_of(@typed, @balloons)
 
 // The answer to the latest move, which shows until the player types again.
 var reply: Advice? = none

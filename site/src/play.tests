@@ -97,7 +97,7 @@ test "a player is warned when only blocked words could finish" {
   expect charge(tab) == "5 charge left 14 of 19 spent"
   expect message(tab).ends_with("Too little charge is left to finish, so remove a word.")
   tab.type("Your word", "cloudy")
-  expect message(tab) == "C hits a balloon."
+  expect message(tab) == "C hits a balloon." and tab.count(css(".wanted, .meter.short")) == 0
   tab.visit("/?storm=1")
   play_words(tab, "stare sticky light")
   expect message(tab) == "Added LIGHT for 5 charge. Fork from the bolt to reach another rod."

@@ -1,9 +1,10 @@
 // The charge, as a row of cells that empties from the right.
 import ../play
+import ../rules/balloons { is_blocked }
 
 pub view Meter() {
   live left = play.game.charge_left()
-  live wanted = play.game.bolt.cost_of(play.leader)
+  live wanted = if is_blocked(play.leader, play.balloons) { 0 } else { play.game.bolt.cost_of(play.leader) }
 
   <div class="meter" class.short={@wanted > @left}>
     <p>

@@ -1,6 +1,7 @@
 // A balloon hangs on one spot, and blocks any word that has a letter land there.
 import ./bolt { is_beginning_of }
 import ./path { Spot, spot_after }
+import ./words
 
 // Whether none of these letters lands on a balloon. What they pass between rows doesn't matter.
 pub spec fn steers_clear(letters: Str, balloons: [Spot]) -> Bool {
@@ -34,4 +35,10 @@ pub fn is_blocked(letters: Str, balloons: [Spot]) -> Bool {
   claim result == not steers_clear(letters, balloons)
 
   first_hit(letters, balloons) is not none
+}
+
+// The bolt follows the typing only as far as some listed word does, and stops at a balloon.
+pub fn leader_of(typed: Str, balloons: [Spot]) -> Text {
+  known = words.known_part(typed)
+  first_hit(known, balloons) else known
 }

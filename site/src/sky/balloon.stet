@@ -1,5 +1,6 @@
 // A hot-air balloon. The middle of its envelope is pinned to its spot, and only the basket swings.
 import browser
+import math { tau }
 import vectors { vec2 }
 import ../rules/path { Spot }
 import ./layout { Layout }
@@ -50,4 +51,17 @@ fn shade(pen: Pen, glare: F64) {
   flash.add_color_stop(1, "rgb(245 240 255 / {0.2 * glare})")
   pen.fill_style = flash
   pen.fill(Path2D(envelope))
+}
+
+// A ring round the balloon that stopped the bolt, and a cross on its spot.
+pub fn mark_hit(pen: Pen, layout: Layout, spot: Spot) {
+  (center, radius) = (layout.point(spot), layout.balloon_radius())
+  paint.disc(pen, center, radius * 0.62, "#2a0f2a")
+  pen.begin_path()
+  pen.arc(center.x, center.y, radius * 1.35, 0, tau)
+  for arm in [vec2(0.3, 0.3), vec2(0.3, -0.3)] {
+    paint.trace_line(pen, [center - arm * radius, center + arm * radius])
+  }
+
+  paint.stroke(pen, "#ffffff", max(radius * 0.15, 1.5))
 }

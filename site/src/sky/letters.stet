@@ -1,7 +1,8 @@
 // The letters that are written on the bolt.
 import browser
-import ../rules/path { bend, spot_after }
+import ../rules/path { Spot, bend, spot_after }
 import ../rules/rods { Rod }
+import ./balloon
 import ./layout { Layout, Point }
 import ./motion { Motion }
 import ./paint { Pen }
@@ -13,10 +14,15 @@ pub table Look | fill: Str | edge: Str | ink: Str {
   on_rod       | "#ffd37a" | "#fff3d6" | "#14102a"
 }
 
-// Branches may cross at a spot, and then share one badge there.
-pub fn draw_letters(pen: Pen, layout: Layout, motion: Motion, rods: [Rod], typed: Str) {
+// Branches may cross at a spot, and then share one badge there. A balloon gets a mark instead.
+pub fn draw_letters(pen: Pen, layout: Layout, motion: Motion, rods: [Rod], balloons: [Spot], typed: Str) {
   grown = motion.growth.filter((_, share) => share == 1.0).keys()
   for spot, segments in grown.group_by(segment => spot_after(segment)) {
+    if balloons.has(spot) {
+      balloon.mark_hit(pen, layout, spot)
+      continue
+    }
+
     look: Look = if rods.any(rod => rod.spot == spot and rod.word is not none) {
       :on_rod
     } else if segments.any(segment => typed.starts_with(segment)) {

@@ -57,7 +57,7 @@ fn Picture.draw_play(self, pen: Pen, rods: [Rod]) {
   @draw_balloons(pen, 0.0)
   lightning.draw_bolt(pen, @layout, @game.bolt, @motion)
   letters.draw_next_letters(pen, @layout, feelers)
-  letters.draw_letters(pen, @layout, @motion, rods, @typed)
+  letters.draw_letters(pen, @layout, @motion, rods, @game.storm.balloons, @typed)
 }
 
 fn Picture.draw_flash(self, pen: Pen, rods: [Rod], age: F64) {
@@ -69,7 +69,7 @@ fn Picture.draw_flash(self, pen: Pen, rods: [Rod], age: F64) {
   }
 
   pen.global_alpha = flash.letter_opacity(age)
-  letters.draw_letters(pen, @layout, @motion, rods, @typed)
+  letters.draw_letters(pen, @layout, @motion, rods, @game.storm.balloons, @typed)
   pen.global_alpha = 1
 }
 

@@ -151,6 +151,32 @@ test "each balloon hangs on its own spot, and a screen reader is told where" {
   expect tab.name_of(css("canvas")) == "A storm, whose bolt reaches 0 of five rods"
 }
 
+// Whether there's a white ring round this spot, on both sides.
+fn is_ringed(tab: BrowserTab, column: Int, row: Int) -> Bool {
+  (x, y) = (F64(440 + 40 * column), F64(136 + 80 * row))
+  [-29.0, 28.0].all(side => tab.color_at(css("canvas"), x + side, y).g > 240)
+}
+
+test "the bolt stops at the first balloon, which is marked until its letter is erased" {
+  set_time_limit(120s)
+  tab = open_game("/?storm=101")
+  tab.type("Your word", "storm")
+  wait(2s)
+  expect badge_at(tab, -2, 2) == "typed" and is_ringed(tab, 0, 3) and not is_ringed(tab, -2, 1)
+  expect badge_at(tab, -2, 4) == "none" and not bolt_crosses(tab, 400.0, 395, 440)
+  expect not glows(tab).has(true)
+  click_sky(tab, 360.0, 456.0)
+  expect tab.value("Your word") == "storm"
+
+  // CHEAP would land on both.
+  tab.type("Your word", "cheap")
+  wait(2s)
+  expect is_ringed(tab, -2, 1) and not is_ringed(tab, 0, 3) and badge_at(tab, 1, 2) == "none"
+  tab.type("Your word", "st")
+  wait(1s)
+  expect not is_ringed(tab, -2, 1) and glows(tab) == [true, false, true, true, true]
+}
+
 test "the flash lights the balloons" {
   set_time_limit(120s)
   tab = open_game("/?storm=101")

@@ -1,6 +1,6 @@
 // The letters in the sky that can be clicked: those on the bolt, and those that could come next.
 import vectors { vec2 }
-import ../rules/balloons { is_blocked }
+import ../rules/balloons { is_blocked, leader_of }
 import ../rules/bolt { Bolt, beginnings }
 import ../rules/path { Spot, spot_after }
 import ../rules/words
@@ -33,7 +33,7 @@ pub fn feelers(layout: Layout, bolt: Bolt, balloons: [Spot], typed: Str) -> List
 }
 
 pub fn letters_at(layout: Layout, bolt: Bolt, balloons: [Spot], typed: Str, click: Point) -> Text? {
-  badges = (bolt.segments.keys() + beginnings(words.known_part(typed))).map(letters => Target {
+  badges = (bolt.segments.keys() + beginnings(leader_of(typed, balloons))).map(letters => Target {
     letters,
     point: layout.point(spot_after(letters)),
   })
