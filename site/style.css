@@ -97,11 +97,32 @@ h1 {
 dialog { width: min(36rem, 100vw - 1.5rem) }
 dialog h2 { margin: 0; font: italic 400 1.6rem var(--font-heading) }
 
-/* On a narrow screen, the sky and the keys fit in one view, and the list of rods comes after. */
-@media (width < 46rem) {
-  .game { display: block; height: auto }
-  .stage { height: max(100svh - 24.5rem, 17rem) }
+/* On a phone, the sky, the rods and the keys fit in one view. */
+@media (width < 46rem), (height < 34rem) {
+  .game { --stray-row: 0rem }
+  .game:has(.stray) { --stray-row: 2rem }
   .stage > header { gap: 0; padding: 0.3rem 0.25rem 0 0.75rem }
   h1 { font-size: 1.05rem }
-  .panel { gap: 0.3rem; min-height: 24.5rem; padding: 0.5rem; border: 0 }
+}
+
+/* Strays get their row from the sky, so that no key moves. */
+@media (width < 46rem) {
+  .game { --panel-height: 25.5rem; display: block; height: auto }
+  .stage { height: calc(max(100svh - var(--panel-height), 17rem) - var(--stray-row)) }
+
+  .panel {
+    gap: 0.3rem;
+    min-height: calc(var(--panel-height) + var(--stray-row));
+    padding: 0.5rem;
+    border: 0;
+  }
+}
+
+@media (width < 46rem) and (height < 42.5rem) {
+  .game { --panel-height: 23.25rem }
+}
+
+@media (width >= 46rem) and (height < 34rem) {
+  .panel { gap: 0.25rem; padding: 0.35rem 0.5rem }
+  .message { height: 2.3rem }
 }

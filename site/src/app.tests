@@ -1,5 +1,7 @@
-import test_tabs { css, open_blank_tab }
-import ./player { open_game, words_played }
+import test_tabs { BoundingBox, BrowserTab, css, open_blank_tab, wait }
+import ./player { open_game, play_words, words_played }
+import ./rules/path { Spot }
+import ./sky/layout { Layout }
 
 with test_tabs
 
@@ -17,6 +19,72 @@ test "on a phone, the sky and the keys show together, and a word can be tapped i
   enter = tab.bounding_box("Enter")
   expect tab.bounding_box(css("canvas")).y == 0.0 and enter.y + enter.height <= 660.0
   expect words_played(tab) == ["STOW"]
+}
+
+fn open_phone(width: Int, height: Int) -> BrowserTab {
+  tab = open_blank_tab()
+  tab.add_touch_screen()
+  tab.resize(width, height)
+  tab.visit("/?storm=101")
+  tab.set_frame_rate(4)
+  tab
+}
+
+// Checks that a balloon is drawn on the spot, and returns the room that it takes with its basket.
+fn balloon_box(tab: BrowserTab, spot: Spot) -> BoundingBox {
+  sky = tab.bounding_box(css("canvas"))
+  layout = Layout { width: sky.width, height: sky.height }
+  (center, radius) = (layout.point(spot), layout.balloon_radius())
+  envelope = tab.color_at(css("canvas"), center.x, center.y + 0.6 * radius)
+  expect envelope.r > 200 and envelope.r > envelope.b + 50
+  BoundingBox {
+    x: sky.x + center.x - radius,
+    y: sky.y + center.y - radius,
+    width: 2.0 * radius,
+    height: 3.1 * radius,
+  }
+}
+
+test "on a phone, the balloons, keys, aims and Remove buttons all show, and none covers another" {
+  set_time_limit(120s)
+  (width, height) = each((390, 800), (800, 390))
+  tab = open_phone(width, height)
+  keys = tab.bounding_boxes(css(".key"))
+
+  // The later words are strays, which move no key.
+  for (words, strays) in [("stead snag", 0), ("star snap", 2)] {
+    play_words(tab, words)
+    wait(2s)
+    balloons = [Spot { column: -2, row: 1 }, Spot { column: 0, row: 3 }]
+    boxes = tab.bounding_boxes(
+      css(".key, .aim, .remove, .meter, .message, .entry, .stage > header")
+    ) + balloons.map(spot => balloon_box(tab, spot))
+    expect tab.count(css(".remove")) == 2 + strays and tab.bounding_boxes(css(".key")) == keys
+    expect tab.texts(css(".aim")) == ["←1 in 5", "2→ in 5", "7→ in 6"]
+    for i, box in boxes {
+      expect 0.0 <= box.x < box.x + box.width <= F64(width)
+      expect 0.0 <= box.y < box.y + box.height <= F64(height)
+      expect boxes[..i].filter(other => other.overlaps(box)) == []
+    }
+  }
+}
+
+test "on a phone, many strays scroll in their own row, and any can be removed" {
+  set_time_limit(120s)
+  tab = open_phone(390, 800)
+  enter = tab.bounding_box("Enter")
+  play_words(tab, "star stab stay stem step stew")
+  expect tab.bounding_box("Enter") == enter and not tab.overflows_horizontally(css("html"))
+  tab.tap("Remove STEW")
+  expect words_played(tab) == ["STAR", "STAB", "STAY", "STEM", "STEP"]
+}
+
+test "on a phone, a double click on the last stray spares the word that takes its place" {
+  set_time_limit(120s)
+  tab = open_phone(390, 800)
+  play_words(tab, "stead snag star")
+  tab.double_click("Remove STAR")
+  expect words_played(tab) == ["STEAD", "SNAG"]
 }
 
 test "clicking and typing at random breaks nothing" {

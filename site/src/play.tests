@@ -78,7 +78,7 @@ test "saved words that break the rules are left out" {
 test "storm 101 explains its balloons, and refuses a word that hits one" {
   set_time_limit(120s)
   tab = open_game("/?storm=101")
-  expect message(tab) == "No letter may land on a balloon, so steer your words around them."
+  expect message(tab) == "No letter may land on a balloon. Steer around them."
   tab.type("Your word", "storm")
   expect message(tab) == "STO hits a balloon." and tab.count(css(".rods .open")) == 0
   tab.press("enter")

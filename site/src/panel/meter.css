@@ -17,3 +17,11 @@ i {
 .wanted { border-color: var(--gold); background: #ffd37a44 }
 .short .wanted { border-color: var(--alarm); background: #ff8f9c44 }
 .short strong { color: var(--alarm) }
+
+@media (width < 46rem), (height < 34rem) {
+  .meter { display: flex; flex: none; align-items: center; gap: 0.5rem; height: 1.25rem }
+  p { display: contents; white-space: nowrap }
+  strong { font-size: 1.15rem }
+  small { order: 1 }
+  .cells { flex: 1; gap: 2px }
+}

@@ -7,17 +7,25 @@ import ./keyboard { focus_field }
 import ./victory
 
 pub view RodList() {
-  <ul class="rods" aria-label="Rods and words">
-    for rod in play.rods {
-      <li class.struck={rod.word is not none} class.open={play.open_rods.has(rod)}>
-        <span class="tower">{rod.tower.title}</span>
-        if rod.word is some(word) { <PlayedWord word={word}/> } else { <Aim rod={rod}/> }
-      </li>
+  live strays = stray_words(play.game)
+
+  <div class="rods">
+    <ul aria-label="Rods">
+      for rod in play.rods {
+        <li class="rod" class.struck={rod.word is not none} class.open={play.open_rods.has(rod)}>
+          <span class="tower">{rod.tower.title}</span>
+          if rod.word is some(word) { <PlayedWord word={word}/> } else { <Aim rod={rod}/> }
+        </li>
+      }
+    </ul>
+    if not @strays.is_empty() {
+      <ul class="strays" aria-label="Stray words">
+        for word in @strays {
+          <li class="stray"><span class="tower">"Stray"</span><PlayedWord word={word}/></li>
+        }
+      </ul>
     }
-    for word in stray_words(play.game) {
-      <li class="stray"><span class="tower">"Stray"</span><PlayedWord word={word}/></li>
-    }
-  </ul>
+  </div>
 }
 
 // A blank for each letter that a rod needs, and how far the bolt has yet to go.

@@ -18,7 +18,7 @@ p { max-height: 100%; margin: 0; overflow-y: auto; color: var(--faint); font-siz
 
 button { display: block; padding: 0.2rem; border-radius: 4px; font-size: 0.8rem; font-weight: 600 }
 button:hover { background: var(--edge) }
-.blocked { color: var(--faint); text-decoration: line-through 1.5px var(--alarm) }
+.blocked { color: var(--faint); text-decoration: line-through 1px var(--alarm) }
 span { color: var(--faint); font-weight: 400 }
 
 @media (width < 46rem), (height < 34rem) {

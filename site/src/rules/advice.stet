@@ -40,7 +40,7 @@ pub fn between_words(game: Game, number: StormNumber) -> Advice {
   text = match game.bolt.words {
     [] if number == 1 => "Try typing STORM, and watch each letter bend the bolt."
     ["STORM"] if number == 1 => "Now try STORK, which shares its trunk."
-    [] if number == 101 => "No letter may land on a balloon, so steer your words around them."
+    [] if number == 101 => "No letter may land on a balloon. Steer around them."
     [] => "Look for a beginning that keeps many rods glowing."
     else => "Fork from the bolt to reach another rod."
   }
