@@ -25,6 +25,13 @@ pub view Help(on.close) {
       "Click a letter of the bolt to fork from there."
     </p>
     <p>
+      <strong>"Steer around balloons. "</strong>
+      "In the second season, storms 101 to 150, a word is blocked if any letter lands on one. "
+      "Passing by between rows is fine. "
+      "Keys that would hit one are marked, and blocked words are struck through in the list. "
+      "They cost nothing to try, and make no rod glow."
+    </p>
+    <p>
       <strong>"Spend less for more stars. "</strong>
       "The cheapest bolt earns three, and one that's within 2 of it earns two."
     </p>

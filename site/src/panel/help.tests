@@ -12,3 +12,10 @@ test "keys that are pressed over the help don't reach the game" with test_tabs {
   press_keys(tab, "o")
   expect tab.count(role(:dialog)) == 0 and tab.value("Your word") == "sto"
 }
+
+test "the help explains balloons" with test_tabs {
+  set_time_limit(120s)
+  tab = open_game()
+  tab.click("How to play")
+  expect tab.has_text(role(:dialog), "a word is blocked if any letter lands on one.")
+}
