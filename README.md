@@ -30,13 +30,17 @@ from 5 to 2. Storms 101 to 150 have balloons, and 4 to spare up to 105, 3 up to 
 `?storm=12` links to a storm. Your browser keeps each one's words and stars, and the picker adds up
 each season's. If your device asks for less motion, nothing flashes, and the balloons keep still.
 
+On a phone, at 390 by 800 or 800 by 390, the sky, the keys and each rod's aim or Remove button show
+without scrolling. Words that no rod needs get one more row, which scrolls sideways if there are many.
+
 ## Balloons
 
 - **A word is blocked if any of its letters lands on a balloon.** Passing by between rows is fine. A
   blocked word is refused for no charge, and that reason comes before cost.
 - **The bolt stops at the first balloon,** which is marked, and the page says "STO hits a balloon."
   Enter says the same, even if the word is unfinished. Letters that begin no word get their usual
-  message, though the bolt still goes no farther than the balloon.
+  message, though the bolt still goes no farther than the balloon. The meter shows no cost for a bolt
+  that's stopped.
 - **Keys that would land on a balloon are marked,** whether or not they go on to a word, and even
   after an earlier letter has hit one. The word list still counts and shows blocked words, but
   strikes them through. Screen readers get both, and where the balloons are.
@@ -76,20 +80,23 @@ These are **proved**, for every call that returns. The files are in site/src/rul
 | Rule | Where |
 |-|-|
 | The charge spent is the number of distinct beginnings of the bolt's words. | `Bolt`, `the_charge_counts_beginnings` |
-| Each of a storm's five rods stands where a listed word ends, and the charge covers those words together. Playing them wins. | `Storm`, `every_storm_can_be_won` |
+| Each of a storm's five rods stands where a listed word ends. Those words touch no balloon, and the charge covers them together. Playing them wins. | `Storm`, `every_storm_can_be_won` |
+| No letter of a played word lies on a balloon, whether it was typed, hinted or read from a save. | `Game`, `no_letter_lies_on_a_balloon` |
+| Letters are blocked exactly when one of them lands on a balloon, and the hit that's found is the first. | `first_hit`, `is_blocked` |
+| Storms 1 to 100 have no balloons. | `season.storm_numbered` |
 | Removing a word removes only that word. Every other keeps its whole path and its rod, and the storm stays the same. | `Bolt.remove`, `Game.take_back` |
 | A word costs 1 for each of its beginnings that the bolt lacks, and playing it takes just that. | `Bolt.cost_of`, `Game.play` |
 | A word's refund is 1 for each segment that no other word uses, and removing it gives back just that. Straight after it's played, that's what it cost. | `Bolt.refund_for`, `Game.take_back`, `a_refund_matches_the_cost` |
-| A game has only listed words, none of them twice, and never spends more than its charge. A word is refused only for one of those reasons. | `Game`, `Game.refusal` |
+| A game has only listed, unblocked words, none of them twice, and never spends more than its charge. A word is refused only for one of those reasons, and a blocked one never for its cost. | `Game`, `Game.refusal` |
 | A game is won exactly when a word ends on every rod. | `Game.is_won` |
 | The rods stand from left to right, at least `rod_gap` (3) columns apart, so no word reaches two. | `Storm`, `no_word_reaches_two_rods` |
-| A later storm never has more charge to spare than an earlier one, and each has at least 2. That's counted from its known words, which are only tested to be the cheapest. | `spare_charge_never_rises` |
+| Within a season, a later storm never has more charge to spare than an earlier one, and each has at least 2. That's counted from its known words, which are only tested to be the cheapest. | `spare_charge_never_rises` |
 | A letter moves the bolt down one row, and sideways by its own bend, whatever came before it. | `a_letter_moves_by_its_bend` |
 | A rod's word is the earliest in the bolt that ends on it, and every other word is a stray. | `Game.word_at`, `rods_of`, `stray_words` |
 | A rod is open to some letters exactly when it has no word, and they can be finished into a word that ends on it and would be accepted now. | `rods_open_to` |
-| Cost aside, letters lead to a rod exactly when it has no word, and a listed word that begins with them ends on it. | `Rod.lies_ahead_of` |
+| Cost aside, letters lead to a rod exactly when it has no word, and a listed, unblocked word that begins with them ends on it. | `Rod.lies_ahead_of` |
 | Rebuilding a game from its words, as the page does after each move, gives the same words in the same order, for the same charge. | `replaying_changes_nothing` |
-| A saved word is left out only if it's unlisted, or the charge can't cover it along with those that were kept. | `Game.after` |
+| A saved word is left out only if it's unlisted or blocked, or the charge can't cover it along with those that were kept. | `Game.after` |
 | A move is made on the saved words, and adds or removes just its own word. | `Progress.play`, `Progress.take_back` |
 | Only a win earns stars: three if it costs no more than the storm's known words, two if it's within 2 of them, and otherwise one. A storm keeps the most that it has earned. | `Progress.play`, `Progress.take_back` |
 | Recording a move keeps its words, and changes no hints and no other storm. Counting a hint never panics. It adds 1 to that storm's hints, unless they're at their maximum of 2^56, and changes nothing else. | `Progress.play`, `Progress.take_back`, `Progress.count_hint` |
@@ -103,22 +110,25 @@ the list and the table of bends as given.
 
 These are **only tested**:
 
-- That each of the 100 storms gets made, with the rods, charge and least cost that are on record in
-  rules/published_storms.txt, and that a saved game still wins it. With `stet test --scripts`, that
-  runs as JavaScript too.
-- That no listed words can win a storm for less than its three-star cost. All 100 are checked by a
-  second method, which shares only the list and the bends with the search that made them. The two
-  are compared with one that tries every choice, in ten cases.
+- That each of the 150 storms gets made, with the rods, balloons, charge and least cost that are on
+  record in rules/published_storms.txt, and that a saved game still wins it. With
+  `stet test --scripts`, that runs as JavaScript too.
+- That no unblocked words can win a storm for less than its three-star cost. All 150 are checked by a
+  second method, which shares only the list and the bends with the game's search. The two are
+  compared with one that tries every choice, in sixteen cases, of which six have a balloon.
+- That all 50 storms of the second season keep the limits under "Balloons", by that second method.
 - That following the hints wins, and that the warning that a bolt can't be finished comes just when
-  the second method says so. Both are tried on generated positions.
+  the second method says so. Both are tried on generated positions. From an empty bolt, the hints
+  win every storm of the second season for the least.
 - That hints ask for no word back that could have stayed, and keep typed letters that lead to a
   cheapest finish. Both are tried on samples.
 - That a damaged save's entries and latest storm are found, that one that's cut short isn't guessed
   at, and that the page warns of the damage and keeps the text.
 - That the list under the rods has just the words that begin with what's typed.
 - All that the page shows and does: the bends on the keys, the meter, the costs and refunds that it
-  prints, the messages, that the open rods glow, where the bolt is drawn, the flash, saving, two tabs
-  at once and a phone's layout.
+  prints, the messages, that the open rods glow, where the bolt and the balloons are drawn, which
+  keys and words are marked, each season's stars, the flash, saving, two tabs at once and a phone's
+  layout. Labels for screen readers are read back, but no real screen reader has been tried.
 
 The scenery has mostly been checked by eye. A fake speaker tests that Mute stops every sound, and
 that each thunder stops the last. The real output was measured by hand, but nobody has heard it.
@@ -133,14 +143,16 @@ that each thunder stops the last. The real output was measured by hand, but nobo
 | sky/ | The canvas. picture.stet draws one frame, from back to front. |
 | panel/ | The keyboard, the lists and the dialogs. |
 
-The storms are worked out from the word list and the bends, so a change to either can change them.
+The first season is worked out from the word list and the bends. The second's words and balloons are
+written out in rules/second_season.stet. A change to the list or the bends can spoil either season.
 Players' saved games and links rely on them, so if a change fails the test of the published storms,
 undo it, and leave the record alone. No word may leave the list either, since a saved game could have
 it. rules/words.tests checks that, and says how to add one.
 
 It uses Stet's look, icons, dialog and toasts. The warning of a damaged save isn't a toast, since it
-has to go when a move is saved. The page leaves three parts that might have fitted:
+has to go when a move is saved. The page leaves four parts that might have fitted:
 
 - **combobox,** since its list would cover the keys, and Enter has to play the word, not pick one.
 - **shortcuts,** since the only keys are those that type a word.
+- **tabs,** since the picker shows both seasons at once.
 - **extra/undo,** since any word can be removed or played again at any time.
