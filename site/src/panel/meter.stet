@@ -4,7 +4,8 @@ import ../rules/balloons { is_blocked }
 
 pub view Meter() {
   live left = play.game.charge_left()
-  live wanted = if is_blocked(play.leader, play.balloons) { 0 } else { play.game.bolt.cost_of(play.leader) }
+  live is_stopped = is_blocked(play.leader, play.balloons)
+  live wanted = if @is_stopped { 0 } else { play.game.bolt.cost_of(play.leader) }
 
   <div class="meter" class.short={@wanted > @left}>
     <p>

@@ -9,9 +9,9 @@ import ./words
 pub const storm_count = 150
 pub type StormNumber = Int where 1 <= it <= storm_count
 
-pub table Season | title: Str | first_storm: StormNumber | last_storm: StormNumber {
-  first | "First season" | 1 | 100
-  second | "Second season: balloons" | 101 | 150
+pub table Season | title: Str                | first_storm: StormNumber | last_storm: StormNumber {
+  first          | "First season"            | 1                        | 100
+  second         | "Second season: balloons" | 101                      | 150
 }
 
 pub fn Season.storms(self) -> List<StormNumber> {

@@ -51,7 +51,8 @@ pub fn Storm.around(known: [Text], spare: u8, balloons: [Spot] = []) -> Storm? {
   if known.size != rod_count or not known.all(word => words.is_listed(word)) { return none }
   if known.any(word => is_blocked(word, balloons)) or not end_far_apart(known) { return none }
   answer = Bolt.of(known)
-  Storm { rods: known.map(word => spot_after(word)), balloons, charge: answer.spent() + spare, answer }
+  rods = known.map(word => spot_after(word))
+  Storm { rods, balloons, charge: answer.spent() + spare, answer }
 }
 
 // How much more charge there is than the known words need.

@@ -8,7 +8,10 @@ import ./paint { Pen }
 
 // These have the spot at (0, 0), and the envelope's radius is 10.
 const envelope = "M-3 13C-5 9 -10 6 -10 0A10 10 0 0 1 10 0C10 6 5 9 3 13Z"
-const stripes = "M0 -10C-10 -8 -8 5 -2.2 13H-0.9C-3 5 -4.5 -7 0 -10C4.5 -7 3 5 0.9 13H2.2C8 5 10 -8 0 -10Z"
+
+const stripes =
+  "M0 -10C-10 -8 -8 5 -2.2 13H-0.9C-3 5 -4.5 -7 0 -10" + "C4.5 -7 3 5 0.9 13H2.2C8 5 10 -8 0 -10Z"
+
 const ropes = "M-2.6 13L-2 17M2.6 13L2 17"
 const basket = "M-3 16.5h6l-0.7 4h-4.6Z"
 

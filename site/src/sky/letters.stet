@@ -15,7 +15,14 @@ pub table Look | fill: Str | edge: Str | ink: Str {
 }
 
 // Branches may cross at a spot, and then share one badge there. A balloon gets a mark instead.
-pub fn draw_letters(pen: Pen, layout: Layout, motion: Motion, rods: [Rod], balloons: [Spot], typed: Str) {
+pub fn draw_letters(
+  pen: Pen,
+  layout: Layout,
+  motion: Motion,
+  rods: [Rod],
+  balloons: [Spot],
+  typed: Str,
+) {
   grown = motion.growth.filter((_, share) => share == 1.0).keys()
   for spot, segments in grown.group_by(segment => spot_after(segment)) {
     if balloons.has(spot) {
