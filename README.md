@@ -22,6 +22,7 @@ It's written in Stet, whose pages are experimental. It has only been tried in Ch
   much lead from them to a rod, the page says so.
 - **Share trunks.** STORM costs 5, and STORK then costs 1. Click a letter of the bolt to fork from
   there, and again for the next branch if several cross. Remove a word to get its own letters back.
+- **Swap in a better word.** If its rod has a word already, Enter swaps them.
 - **Spend less for more stars.** The cheapest bolt earns three, and one within 2 of it earns two.
   Hints cost no stars, but your result says how many you took.
 
@@ -33,14 +34,31 @@ each season's. If your device asks for less motion, nothing flashes, and the bal
 On a phone, at 390 by 800 or 800 by 390, the sky, the keys and each rod's aim or Remove button show
 without scrolling. Words that no rod needs get one more row, which scrolls sideways if there are many.
 
+## Swaps
+
+- **The new word takes the rod, and the old one leaves the bolt.** You get the refund on the old
+  word's Remove button, and pay what the new word costs without it. So START for STARE, with no other
+  word, is 5 back and 5 to pay.
+- **A swap is accepted if the charge that's left, with the refund, covers the cost.** It needn't be
+  cheaper. The meter marks only what it would take beyond the refund.
+- **It happens whole or not at all,** and a refused one changes nothing. Every other rod keeps its
+  word, and every stray stays a stray, also after a reload.
+- **A word that's unlisted, blocked or already in the bolt is refused,** and swaps nothing. One that
+  ends on no rod is added as a stray.
+- **The glow, the hints and the warning that you can't finish count no swaps.**
+- **No tab swaps out a word that it hasn't shown.** If it missed the save in which another tab played
+  that word, Enter only brings it up to date and offers the swap. A second Enter makes it.
+- **Saved words are never swapped.** An older save may have two words that end on one rod. It keeps
+  both, and the later is a stray.
+
 ## Balloons
 
 - **A word is blocked if any of its letters lands on a balloon.** Passing by between rows is fine. A
   blocked word is refused for no charge, and that reason comes before cost.
 - **The bolt stops at the first balloon,** which is marked, and the page says "STO hits a balloon."
   Enter says the same, even if the word is unfinished. Letters that begin no word get their usual
-  message, though the bolt still goes no farther than the balloon. The meter shows no cost for a bolt
-  that's stopped.
+  message, though the bolt still goes no farther than the balloon. While the bolt is stopped, the meter
+  shows no cost, and no rod shows an aim.
 - **Keys that would land on a balloon are marked,** whether or not they go on to a word, and even
   after an earlier letter has hit one. The word list still counts and shows blocked words, but
   strikes them through. Screen readers get both, and where the balloons are.
