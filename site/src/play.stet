@@ -2,7 +2,7 @@
 import router
 import storage
 import ./rules/advice { Advice }
-import ./rules/balloons { leader_of }
+import ./rules/balloons { is_blocked, leader_of }
 import ./rules/game { Game }
 import ./rules/hint { next_hint }
 import ./rules/rods { rods_of, rods_open_to }
@@ -31,6 +31,7 @@ pub var field = ""
 pub live typed = if @game.is_won() { "" } else { @field.upper_ascii() }
 pub live open_rods = rods_open_to(@game, @typed)
 pub live leader = leader_of(@typed, @balloons)
+pub live is_stopped = is_blocked(@leader, @balloons)
 
 // The answer to the latest move, which shows until the player types again.
 var reply: Advice? = none

@@ -1,11 +1,9 @@
 // The charge, as a row of cells that empties from the right.
 import ../play
-import ../rules/balloons { is_blocked }
 
 pub view Meter() {
   live left = play.game.charge_left()
-  live is_stopped = is_blocked(play.leader, play.balloons)
-  live wanted = if @is_stopped { 0 } else { play.game.bolt.cost_of(play.leader) }
+  live wanted = if play.is_stopped { 0 } else { play.game.bolt.cost_of(play.leader) }
 
   <div class="meter" class.short={@wanted > @left}>
     <p>

@@ -40,7 +40,7 @@ view Aim(rod: Rod) {
     }
   </span>
   <small class="aim">
-    if rod.offset_from(play.typed) is some(offset) {
+    if not play.is_stopped and rod.offset_from(play.typed) is some(offset) {
       if offset.row == 0 {
         "on the tip"
       } else {

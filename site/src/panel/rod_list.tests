@@ -14,6 +14,27 @@ test "each rod says how far it is from the end of what's typed" {
   expect tab.texts(css(".aim")).filter(aim => aim != "") == ["on the tip", "8→ in 1"]
 }
 
+test "no rod shows an aim while the typed bolt is stopped at a balloon" {
+  set_time_limit(120s)
+  tab = open_game("/?storm=101")
+  press_keys(tab, "storm")
+  for _ in 0..3 {
+    expect tab.texts(css(".aim")).join("") == ""
+    tab.press("backspace")
+  }
+
+  expect tab.value("Your word") == "st" and tab.texts(css(".aim"))[2] == "1→ in 3"
+
+  // Neither begins a word. The bolt follows STOZ to the balloon, but ends short of it for STP.
+  tab.type("Your word", "stoz")
+  expect tab.texts(css(".aim")).join("") == ""
+  tab.type("Your word", "stp")
+  expect tab.texts(css(".aim"))[2] == "←1 in 2"
+  tab.visit("/?storm=1")
+  tab.type("Your word", "storm")
+  expect tab.texts(css(".rod:nth-child(3) .aim")) == ["on the tip"]
+}
+
 test "a rod is open only to a word that there's charge for" {
   set_time_limit(120s)
   tab = open_game("/?storm=100")
