@@ -101,6 +101,32 @@ pub fn Bolt.remove(edit self, word: Str) {
   @words = kept
 }
 
+// The same words in the same order, but with `word` in the place of `replaced`.
+pub spec fn swapped(words: [Text], replaced: Text, word: Text) -> [Text] {
+  words.map(other => if other == replaced { word } else { other })
+}
+
+// It costs just what removing the one and adding the other would, but keeps the words' order.
+pub fn Bolt.swap(edit self, replaced: Text, word: Text) {
+  proved require @words.has(replaced)
+
+  claim @words == swapped(old @words, replaced, word)
+  claim if (old self).without(replaced) returns rest {
+    @spent() == rest.spent() + rest.cost_of(word)
+  }
+
+  in_order = @words.map(other => if other == replaced { word } else { other })
+  @remove(replaced)
+  @add(word)
+  @words = in_order
+}
+
+pub fn Bolt.without(self, word: Str) -> Bolt {
+  var rest = copy self
+  rest.remove(word)
+  rest
+}
+
 // A word's beginnings, from its first letter to the whole of it.
 pub fn beginnings(word: Str) -> List<Text> {
   claim every beginning: Text { result.has(beginning) == is_beginning_of(beginning, word) }

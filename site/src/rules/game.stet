@@ -1,11 +1,14 @@
 // A game is a storm, and the bolt that the player has grown in it.
 import ./balloons { is_blocked, steers_clear }
-import ./bolt { Bolt, a_part_costs_no_more }
+import ./bolt { Bolt, a_part_costs_no_more, swapped }
 import ./path { Spot, spot_after }
 import ./storm { Storm }
 import ./words
 
 pub type Refusal = not_listed | already_there | blocked | too_costly
+
+// The word that a swap takes off a rod, what that gives back, and what the new word then costs.
+pub data Swap { replaced: Text, refund: Int, cost: Int }
 
 pub type Game { pub readonly storm: Storm, pub readonly bolt: Bolt }
   claim @bolt.spent() <= @storm.charge
@@ -84,7 +87,8 @@ pub fn Game.refusal(self, word: Str) -> Refusal? {
   none
 }
 
-// Returns false if the word is refused.
+// Adds the word, and never swaps, since saves and hints rely on every other word staying. Returns
+// false if it's refused.
 pub fn Game.play(edit self, word: Str) -> Bool {
   claim result == (old @refusal(word) is none)
   claim if result { @bolt.words == old @bolt.words + [word] } else { identical(self, old self) }
@@ -108,6 +112,55 @@ pub fn Game.take_back(edit self, word: Str) {
   claim every other in old @bolt.words { other == word or @reaches(spot_after(other)) }
 
   @bolt.remove(word)
+}
+
+// The swap that this word asks for, whether or not the charge covers it.
+pub fn Game.swap_for(self, word: Str) -> Swap? {
+  spec spot = spot_after(word)
+  claim (result is not none)
+    == (words.is_listed(word)
+      and steers_clear(word, @storm.balloons)
+      and not @bolt.words.has(word)
+      and @storm.rods.has(spot)
+      and @reaches(spot))
+
+  // The new word pays again for any letters that only the old one lit, since they were refunded.
+  claim if result is some(swap) {
+    @word_at(spot) == swap.replaced
+      and swap.refund == @bolt.refund_for(swap.replaced)
+      and swap.cost == @bolt.without(swap.replaced).cost_of(word)
+  }
+
+  if @refusal(word) is some(reason) and reason != :too_costly { return none }
+  if not @storm.rods.has(spot_after(word)) { return none }
+  replaced = try @word_at(spot_after(word))
+  Swap { replaced, refund: @bolt.refund_for(replaced), cost: @bolt.without(replaced).cost_of(word) }
+}
+
+pub fn Game.can_afford(self, swap: Swap) -> Bool { swap.cost <= @charge_left() + swap.refund }
+
+// Puts the word on its rod in place of the one that's there. Returns false if it asks for no swap,
+// or the charge is short.
+pub fn Game.swap(edit self, word: Str) -> Bool {
+  claim match old @swap_for(word) {
+    some(swap) if swap.cost <= old @charge_left() + swap.refund => result
+      and @bolt.words == swapped(old @bolt.words, swap.replaced, word)
+      and @charge_left() == old @charge_left() + swap.refund - swap.cost
+    else => not result and identical(self, old self)
+  }
+
+  claim identical(@storm, old @storm)
+
+  // No stray gets the rod ahead of the new word, and no other rod's word changes.
+  claim if result { @word_at(spot_after(word)) == word }
+  claim every rod in @storm.rods {
+    rod == spot_after(word) or @word_at(rod) == (old self).word_at(rod)
+  }
+
+  swap = @swap_for(word) else return false
+  if not @can_afford(swap) { return false }
+  @bolt.swap(swap.replaced, word)
+  true
 }
 
 // A word reaches a rod by ending on its tip. Passing through isn't enough.

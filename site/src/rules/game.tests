@@ -77,3 +77,38 @@ test "replaying leaves out a blocked word, and no other" {
   game = among_balloons(["STEAD", "STORM", "SNAG"])
   expect game.bolt.words == ["STEAD", "SNAG"] and game.charge_left() == 11
 }
+
+fn first_storm(played: [Text]) -> Game { Game.after(storm_numbered(1), played) }
+
+test "a swap refunds the old word's own letters, even those that the new word pays for again" {
+  expect first_storm(["STORM", "FLEA"]).swap_for("STOW")
+    == Swap { replaced: "FLEA", refund: 4, cost: 1 }
+  expect first_storm(["STARE"]).swap_for("START") == Swap { replaced: "STARE", refund: 5, cost: 5 }
+  expect first_storm(["STORM", "STARE"]).swap_for("START")
+    == Swap { replaced: "STARE", refund: 3, cost: 3 }
+}
+
+test "a swap can take the last of the charge, and one that needs 1 more changes nothing" {
+  played: List<Text> = ["STORM", "STORK", "DRESS", "BANG"]
+  var game = first_storm(played)
+  expect game.swap("EIGHT")
+  expect game.bolt.words == ["STORM", "EIGHT", "DRESS", "BANG"] and game.charge_left() == 0
+  game = first_storm(played + ["STORMY"])
+  expect not game.swap("EIGHT")
+  expect game.bolt.words == played + ["STORMY"] and game.charge_left() == 3
+}
+
+// SGAN, STOW and FORT end on the Windmill, STUB ends where the stray STEM does, and STEAK's rod is
+// free.
+test "a word swaps nothing if it's unlisted, blocked or a repeat, or ends on no other word's rod" {
+  game = among_balloons(["FORT", "STEM"])
+  expect game.swap_for("SNAG") is not none and game.refusal("STUB") is none
+  expect game.swap_for(each("SGAN", "STOW", "FORT", "STUB", "STEAK", "")) is none
+}
+
+test "a swap takes the rod ahead of a stray that ends there too, and a replay swaps nothing" {
+  var game = first_storm(["STARE", "STORM", "START"])
+  expect game.swap_for("START") is none
+  expect game.swap("DRESS")
+  expect first_storm(game.bolt.words).bolt.words == ["DRESS", "STORM", "START"]
+}
