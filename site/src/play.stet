@@ -81,9 +81,14 @@ pub fn submit() {
   word = copy @typed
   if word.is_empty() { return }
   current = @puzzle
-  if @saved.change(it => it.play(current, word)) is some(cost) {
+  seen = copy @game.bolt.words
+  if @saved.change(it => it.play(current, word, seen)) is some(receipt) {
     @field = ""
-    report_move("Added {word} for {cost} charge.")
+    report_move(match receipt {
+      :added(cost) => "Added {word} for {cost} charge."
+      :swapped(swap) => "Swapped {swap.replaced} for {word}: {swap.refund} back, {swap.cost} paid."
+    })
+
     make_sound(if @game.is_won() { :thunder } else { :crackle })
   } else {
     @reply = advice.on_refused(@game, word)

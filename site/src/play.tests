@@ -1,6 +1,6 @@
 import json
 import test_tabs { BrowserTab, css, role, wait }
-import ./player { charge, message, open_game, play_words, press_keys, words_played }
+import ./player { charge, message, open_game, play_words, press_keys, words_by_place, words_played }
 import ./rules/progress { Attempt, Progress }
 import ./rules/published
 
@@ -119,6 +119,87 @@ test "a saved word that's blocked is left out, and isn't damage" {
   expect tab.has_text(css(".victory"), "You spent 14 charge and 2 hints,")
 }
 
+test "Enter swaps a rod's word, which lasts through a reload and can lead to three stars" {
+  set_time_limit(120s)
+  tab = open_game()
+  play_words(tab, "storm flea")
+  expect charge(tab) == "10 charge left 9 of 19 spent"
+  tab.type("Your word", "stow")
+  expect message(tab) == "STOW replaces FLEA on the Windmill: 4 back, 1 to pay. Press Enter."
+  expect tab.count(css(".key.ready")) == 1
+  tab.press("enter")
+  expect message(tab)
+    == "Swapped FLEA for STOW: 4 back, 1 paid. Fork from the bolt to reach another rod."
+  expect tab.value("Your word") == ""
+  for _ in 0..2 {
+    expect words_by_place(tab) == ["Windmill STOW", "Steeple STORM"]
+    expect charge(tab) == "13 charge left 6 of 19 spent"
+    tab.reload()
+  }
+
+  play_words(tab, "stare stork sticky")
+  expect tab.has_text(css(".victory"), "You spent 14 charge")
+  tab.click("Storm 1")
+  expect tab.is_visible("Storm 1, 3 stars")
+}
+
+test "the refund pays for a swap when no charge is left" {
+  set_time_limit(120s)
+  tab = open_game()
+  play_words(tab, "storm dress bang eight")
+  expect charge(tab) == "0 charge left 19 of 19 spent"
+  play_words(tab, "stare")
+  expect message(tab)
+    == "Swapped DRESS for STARE: 5 back, 3 paid. Too little charge is left to finish, so remove a word."
+  expect charge(tab) == "2 charge left 17 of 19 spent"
+}
+
+test "a swap needn't be cheaper" {
+  set_time_limit(120s)
+  tab = open_game()
+  play_words(tab, "storm stork dress bang")
+  expect charge(tab) == "4 charge left 15 of 19 spent"
+  play_words(tab, "eight")
+  expect message(tab).starts_with("Swapped STORK for EIGHT: 1 back, 5 paid.")
+  expect words_by_place(tab)
+    == ["Lighthouse DRESS", "Windmill BANG", "Steeple STORM", "Castle EIGHT"]
+  expect charge(tab) == "0 charge left 19 of 19 spent"
+}
+
+test "a swap that the charge can't cover says so, and changes nothing" {
+  set_time_limit(120s)
+  tab = open_game()
+  play_words(tab, "storm stork dress bang stormy")
+  save = tab.stored(:local, "progress")
+  tab.type("Your word", "eight")
+  expect message(tab) == "EIGHT needs 5 charge, and you'd have 4 without STORK."
+  tab.press("enter")
+  expect message(tab) == "EIGHT needs 5 charge, and you'd have 4 without STORK."
+  expect words_by_place(tab)
+    == ["Lighthouse DRESS", "Windmill BANG", "Steeple STORM", "Castle STORK", "Stray STORMY"]
+  expect charge(tab) == "3 charge left 16 of 19 spent" and tab.stored(:local, "progress") == save
+}
+
+test "a blocked word or a repeat swaps nothing, and a swap spares a word that runs through it" {
+  set_time_limit(120s)
+  tab = open_game("/?storm=101")
+  play_words(tab, "stare sticky fort forth")
+  for (word, reason) in [
+    ("stow", "STO hits a balloon."),
+    ("fort", "FORT is already in the bolt."),
+  ] {
+    play_words(tab, word)
+    expect message(tab) == reason and charge(tab) == "5 charge left 14 of 19 spent"
+    expect words_played(tab) == ["STARE", "FORT", "FORTH", "STICKY"]
+  }
+
+  play_words(tab, "snag")
+  expect message(tab).starts_with("Swapped FORT for SNAG: 0 back, 3 paid.")
+  expect words_by_place(tab)
+    == ["Lighthouse STARE", "Windmill SNAG", "Steeple FORTH", "Mast STICKY"]
+  expect charge(tab) == "2 charge left 17 of 19 spent"
+}
+
 test "two tabs grow the same bolt, and draw on the same charge" {
   set_time_limit(120s)
   (first, second) = (open_game(), open_game())
@@ -159,6 +240,32 @@ test "a tab that missed another's words quotes, refuses and removes by what's sa
   save_unheard(tab, ["STORM", "BREEZE", "CLOUDY"])
   play_words(tab, "rain")
   expect message(tab) == "RAIN needs 4 charge, and you have 2."
+}
+
+test "a tab that missed another's word shows it before swapping it out" {
+  set_time_limit(120s)
+  tab = open_game()
+  play_words(tab, each("storm", "storm bang"))
+  save_unheard(tab, ["STORM", "FLEA"])
+  save = tab.stored(:local, "progress")
+  play_words(tab, "stow")
+  expect message(tab) == "STOW replaces FLEA on the Windmill: 4 back, 1 to pay. Press Enter."
+  expect tab.count(css(".key.ready")) == 1 and tab.stored(:local, "progress") == save
+  tab.press("enter")
+  expect words_by_place(tab) == ["Windmill STOW", "Steeple STORM"]
+}
+
+test "a tab that missed another's moves swaps, or just adds, by what's saved" {
+  set_time_limit(120s)
+  tab = open_game()
+  play_words(tab, "flea")
+  save_unheard(tab, ["FLEA", "STORM"])
+  play_words(tab, "stow")
+  expect message(tab).starts_with("Swapped FLEA for STOW: 4 back, 1 paid.")
+  save_unheard(tab, ["STORM"])
+  play_words(tab, "bang")
+  expect message(tab).starts_with("Added BANG for 4 charge.")
+  expect words_by_place(tab) == ["Windmill BANG", "Steeple STORM"]
 }
 
 test "the game goes on when nothing can be saved" {

@@ -26,6 +26,14 @@ pub fn words_played(tab: BrowserTab) -> List<Text> {
   tab.texts(css("button.tiles")).map(tiles => tiles.replace(" ", ""))
 }
 
+// Each rod that has a word, as "Castle STORK", and then each stray, as "Stray STAR".
+pub fn words_by_place(tab: BrowserTab) -> List<Text> {
+  places = tab.texts(css(".struck .tower, .stray .tower"))
+  var found = List<Text>()
+  for i, word in words_played(tab) { found.push("{places[i]} {word}") }
+  found
+}
+
 pub fn click_sky(tab: BrowserTab, x: F64, y: F64) {
   tab.point_at(css("canvas"), x, y)
   tab.pointer_down()

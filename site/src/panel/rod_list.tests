@@ -1,5 +1,7 @@
-import test_tabs { css }
-import ../player { charge, message, open_game, play_words, press_keys, words_played }
+import test_tabs { BrowserTab, css }
+import ../player {
+  charge, message, open_game, play_words, press_keys, words_by_place, words_played,
+}
 
 with test_tabs
 
@@ -94,10 +96,17 @@ test "the meter shows what a word would cost, and one that costs too much is ref
   expect tab.count(css(".meter.short")) == 0
 }
 
+// Only a save from before there were swaps can have two words that end on one rod.
+fn open_old_save(words: Str) -> BrowserTab {
+  tab = open_game()
+  tab.store(:local, "progress", `{"latest":1,"attempts":[[1,{"words":` + words + `}]]}`)
+  tab.reload()
+  tab
+}
+
 test "a double click removes one word, though another takes its place" {
   set_time_limit(120s)
-  tab = open_game()
-  play_words(tab, "stare start star")
+  tab = open_old_save(`["STARE","START","STAR"]`)
   expect tab.texts(css(".stray .remove")) == ["+1", "+0"]
   tab.double_click("Remove STARE")
   expect words_played(tab) == ["START", "STAR"]
@@ -114,9 +123,17 @@ test "a played word can be retyped, to fork from it" {
 
 test "a rod keeps its earliest word through a reload" {
   set_time_limit(120s)
-  tab = open_game()
-  play_words(tab, "start stare")
+  tab = open_old_save(`["START","STARE"]`)
   tab.reload()
   expect tab.texts(css(".struck .tiles")) == ["S T A R T"]
   expect tab.texts(css(".stray .tiles")) == ["S T A R E"]
+}
+
+test "a swap takes the rod ahead of an old save's stray, also after a reload" {
+  set_time_limit(120s)
+  tab = open_old_save(`["START","STARE"]`)
+  play_words(tab, "dress")
+  expect message(tab).starts_with("Swapped START for DRESS: 1 back, 5 paid.")
+  tab.reload()
+  expect words_by_place(tab) == ["Lighthouse DRESS", "Stray STARE"]
 }

@@ -1,6 +1,6 @@
 // What the page says about the letters that have been typed.
 import ./balloons { first_hit, is_blocked }
-import ./game { Game }
+import ./game { Game, Swap }
 import ./hint
 import ./path { spot_after }
 import ./rods { rods_of, rods_open_to }
@@ -11,6 +11,7 @@ pub type Tone = plain | good | bad
 pub data Advice { text: Text, tone: Tone = :plain }
 
 pub fn on_typing(game: Game, typed: Str) -> Advice {
+  if game.swap_for(typed) is some(swap) { return on_swap(game, typed, swap) }
   match game.refusal(typed) {
     none => on_playable(game, typed)
     some(:not_listed) | some(:blocked) => on_beginning(game, typed)
@@ -23,6 +24,8 @@ pub fn on_typing(game: Game, typed: Str) -> Advice {
 }
 
 pub fn on_refused(game: Game, typed: Str) -> Advice {
+  // A swap that the charge covers is only held back until the player has seen it, so offer it.
+  if game.swap_for(typed) is some(swap) { return on_swap(game, typed, swap) }
   hits_balloon = words.can_begin(typed) and is_blocked(typed, game.storm.balloons)
   if words.is_listed(typed) or hits_balloon {
     return Advice { ..on_typing(game, typed), tone: :bad }
@@ -54,12 +57,26 @@ fn on_playable(game: Game, word: Str) -> Advice {
     text: "{word} ends on no rod. {prospects(game, word) else "It would cost {cost} charge."}",
   }
 
-  if rod.word is some(other) {
-    return Advice { text: "{word} ends on the {rod.tower.title}, as {other} does already." }
-  }
-
   Advice {
     text: "{word} reaches the {rod.tower.title} for {cost} charge. Press Enter.",
+    tone: :good,
+  }
+}
+
+fn on_swap(game: Game, word: Str, swap: Swap) -> Advice {
+  Swap { replaced, refund, cost } = swap
+  if not game.can_afford(swap) {
+    available = game.charge_left() + refund
+    return Advice {
+      text: "{word} needs {cost} charge, and you'd have {available} without {replaced}.",
+      tone: :bad,
+    }
+  }
+
+  rod = rods_of(game).first_where(it => it.word == replaced) else panic("a swap is on a rod")
+  Advice {
+    text: "{word} replaces {replaced} on the {rod.tower.title}: {refund} back, {cost} to pay. "
+      + "Press Enter.",
     tone: :good,
   }
 }

@@ -14,7 +14,10 @@ expect said([], "STAR") == "STAR ends on no rod. STAR can lead to the Lighthouse
 expect said(["STORM"], "STORY") == "STORY ends on no rod. It would cost 1 charge."
 expect said(["STORM"], "STORK") == "STORK reaches the Castle for 1 charge. Press Enter."
 expect said(["STORM"], "STORM") == "STORM is already in the bolt."
-expect said(["STARE"], "START") == "START ends on the Lighthouse, as STARE does already."
+
+expect said(["STARE"], "START")
+  == "START replaces STARE on the Lighthouse: 5 back, 5 to pay. Press Enter."
+
 expect said(["BREEZE", "CLOUDY", "FLASH"], "RAIN") == "RAIN needs 4 charge, and you have 2."
 expect said(["BREEZE", "CLOUDY", "STORM"], "STICKY") == "STICKY needs 4 charge, and you have 2."
 

@@ -1,7 +1,8 @@
 // What's saved between visits. Words are saved, and not bolts, so that whatever is read back has to
 // pass the rules again.
 import json { Json }
-import ./game { Game }
+import ./bolt { swapped }
+import ./game { Game, Swap }
 import ./score { rate }
 import ./season { Puzzle, Season, StormNumber }
 
@@ -42,24 +43,45 @@ spec fn has_due_stars(before: Progress, after: Progress, puzzle: Puzzle) -> Bool
   }
 }
 
-// Plays a word on the saved bolt, and returns its cost, or none if it's refused.
-pub fn Progress.play(edit self, puzzle: Puzzle, word: Str) -> Int? {
+pub type Receipt = added(cost: Int) | swapped(Swap)
+
+// Plays a word on the saved bolt, by a swap if its rod has a word, or returns none if it's refused.
+// `seen` has the words that the player was shown, which may lack some that another tab has saved.
+pub fn Progress.play(edit self, puzzle: Puzzle, word: Str, seen: [Text]) -> Receipt? {
   claim keeps_the_rest(old self, self, puzzle.number)
-  claim result is none or has_due_stars(old self, self, puzzle)
+  claim if result is none {
+    identical(self, old self)
+  } else {
+    has_due_stars(old self, self, puzzle)
+  }
+
   claim if Game.after(puzzle.storm, (old self).attempt(puzzle.number).words) returns saved {
-    if saved.refusal(word) is none {
-      result == saved.bolt.cost_of(word)
+    match saved.swap_for(word) {
+      some(swap) if seen.has(swap.replaced) and swap.cost <= saved.charge_left() + swap.refund =>
+        result == :swapped(swap)
+          and @attempt(puzzle.number).words == swapped(saved.bolt.words, swap.replaced, word)
+      none if saved.refusal(word) is none => result == :added(saved.bolt.cost_of(word))
         and @attempt(puzzle.number).words == saved.bolt.words + [word]
-    } else {
-      result is none and identical(self, old self)
+      else => result is none
     }
   }
 
+  // It erases no word that the player hadn't seen.
+  claim if Game.after(puzzle.storm, (old self).attempt(puzzle.number).words) returns saved {
+    every other in saved.bolt.words { @attempt(puzzle.number).words.has(other) or seen.has(other) }
+  }
+
   var game = Game.after(puzzle.storm, @attempt(puzzle.number).words)
+  if game.swap_for(word) is some(swap) {
+    if not seen.has(swap.replaced) or not game.swap(word) { return none }
+    @record(puzzle.number, game)
+    return :swapped(swap)
+  }
+
   cost = game.bolt.cost_of(word)
   if not game.play(word) { return none }
   @record(puzzle.number, game)
-  cost
+  :added(cost)
 }
 
 // Takes a word out of the saved bolt, and returns its refund.
@@ -84,14 +106,17 @@ spec fn stars_due(game: Game) -> Int {
   if game.is_won() { 1 + Int(spent <= least + 2) + Int(spent <= least) } else { 0 }
 }
 
-// A move adds at most one word, or takes one out.
+// A move adds at most one word, takes one out, or swaps one for another.
 spec fn is_one_move(before: [Text], after: [Text]) -> Bool {
   (after.starts_with(before) and after.size <= before.size + 1)
     or any word in before { after == before.filter(other => other != word) }
+    or any replaced in before {
+      any word in after { after == swapped(before, replaced, word) }
+    }
 }
 
 fn Progress.record(edit self, number: StormNumber, game: Game) {
-  // It's one move on from the saved words, so it erases none that the player hadn't seen.
+  // It's one move on from the saved words, so it isn't some tab's stale copy of the bolt.
   proved require if Game.after(game.storm, @attempt(number).words) returns saved {
     is_one_move(saved.bolt.words, game.bolt.words)
   }

@@ -1,5 +1,7 @@
 fn play_all(edit progress: Progress, number: StormNumber, words: [Text]) {
-  for word in words { expect progress.play(Puzzle(number), word) is not none }
+  for word in words {
+    expect progress.play(Puzzle(number), word, []) is some(:added(_))
+  }
 }
 
 const cheapest: List<Text> = ["STARE", "STOW", "STORM", "STORK", "STICKY"]
@@ -43,7 +45,8 @@ test "hints are counted up to the maximum, and stay there" {
 test "either of two trunks earns three stars in storm 101" {
   var progress = Progress {}, spent = 0
   for word in each("STEAD SNAG STEAK SNAKE STICKY", "FORGE FORT FORTH GLORY GLOOMY").words() {
-    spent += progress.play(Puzzle(101), word) else panic("the word should be accepted")
+    some(:added(cost)) = progress.play(Puzzle(101), word, []) else panic("it should be added")
+    spent += cost
   }
 
   expect spent == 15 and progress.attempt(101).stars == 3
