@@ -3,7 +3,15 @@ import ../play
 
 pub view Meter() {
   live left = play.game.charge_left()
-  live wanted = if play.is_stopped { 0 } else { play.game.bolt.cost_of(play.leader) }
+
+  // A swap's refund goes toward its cost, so only the rest comes out of what's left.
+  live wanted = if play.is_stopped {
+    0
+  } else if play.game.swap_for(play.leader) is some(swap) {
+    max(swap.cost - swap.refund, 0)
+  } else {
+    play.game.bolt.cost_of(play.leader)
+  }
 
   <div class="meter" class.short={@wanted > @left}>
     <p>

@@ -96,6 +96,19 @@ test "the meter shows what a word would cost, and one that costs too much is ref
   expect tab.count(css(".meter.short")) == 0
 }
 
+test "the meter shows what a swap takes beyond its refund, and is short only if it's refused" {
+  set_time_limit(120s)
+  tab = open_game()
+  play_words(tab, "storm stork dress bang")
+  tab.type("Your word", "eight")
+  expect tab.count(css(".cells .wanted")) == 4 and tab.count(css(".meter.short")) == 0
+  play_words(tab, "stormy")
+  tab.type("Your word", "eight")
+  expect tab.count(css(".meter.short")) == 1
+  tab.type("Your word", "stow")
+  expect tab.count(css(".cells .full")) == 3 and tab.count(css(".wanted, .meter.short")) == 0
+}
+
 // Only a save from before there were swaps can have two words that end on one rod.
 fn open_old_save(words: Str) -> BrowserTab {
   tab = open_game()
