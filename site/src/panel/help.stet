@@ -19,6 +19,11 @@ pub view Help(on.close) {
       "Removing a word gives back the letters that only it used."
     </p>
     <p>
+      <strong>"Swap in a better word. "</strong>
+      "If your word ends on a rod that has one, Enter swaps them. "
+      "You get the old word’s refund and pay for the new one, so the refund counts toward the cost."
+    </p>
+    <p>
       <strong>"Scout for free. "</strong>
       "Nothing is spent until you press Enter, and Escape clears your letters. "
       "A rod glows for as long as your letters can lead to it, by a word that you can afford. "

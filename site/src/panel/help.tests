@@ -13,9 +13,10 @@ test "keys that are pressed over the help don't reach the game" with test_tabs {
   expect tab.count(role(:dialog)) == 0 and tab.value("Your word") == "sto"
 }
 
-test "the help explains balloons" with test_tabs {
+test "the help explains balloons and swaps" with test_tabs {
   set_time_limit(120s)
   tab = open_game()
   tab.click("How to play")
   expect tab.has_text(role(:dialog), "a word is blocked if any letter lands on one.")
+  expect tab.has_text(role(:dialog), "If your word ends on a rod that has one, Enter swaps them.")
 }
