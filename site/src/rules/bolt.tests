@@ -27,7 +27,7 @@ test "a word that lies along another is free, and takes nothing with it" {
 const samples: List<Text> = ["STORM", "STORMY", "STORK", "STAR", "START", "SPARK", "RAIN", "RAINY"]
 
 // Counts another way: in alphabetical order, a word pays for what the one before it doesn't share.
-fn plain_count(words: [Text]) -> Int {
+pub fn plain_count(words: [Text]) -> Int {
   var total = 0, previous = ""
   for word in words.sorted() {
     var shared = 0

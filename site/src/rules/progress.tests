@@ -1,3 +1,8 @@
+import ./bolt { plain_count }
+import ./path { spot_after }
+import ./rods { rods_of, stray_words }
+import ./solver
+
 fn play_all(edit progress: Progress, number: StormNumber, words: [Text]) {
   for word in words {
     expect progress.play(Puzzle(number), word, []) is some(:added(_))
@@ -50,4 +55,55 @@ test "either of two trunks earns three stars in storm 101" {
   }
 
   expect spent == 15 and progress.attempt(101).stars == 3
+}
+
+// A bolt as the player sees it, with a place for each rod's word.
+data PlainBolt { on_rods: List<Text?>, strays: List<Text> = [] }
+
+fn PlainBolt.words(self) -> List<Text> { @on_rods.filter_map(word => word) + @strays }
+
+fn PlainBolt.spent(self) -> Int { plain_count(@words()) }
+
+// Removes the rod's word by hand and then adds the new one, and undoes both if that's too costly.
+fn PlainBolt.enter(edit self, puzzle: Puzzle, word: Text) -> Receipt? {
+  if @words().has(word) or solver.touches(word, puzzle.storm.balloons) { return none }
+  var next = copy self
+  receipt: Receipt = if puzzle.storm.rods.find(spot_after(word)) is some(rod) {
+    previous = next.on_rods[rod].take()
+    between = next.spent()
+    next.on_rods[rod] = word
+    cost = next.spent() - between
+    match previous {
+      some(replaced) => :swapped(Swap { replaced, refund: @spent() - between, cost })
+      none => :added(cost)
+    }
+  } else {
+    next.strays.push(word)
+    :added(next.spent() - @spent())
+  }
+
+  if next.spent() > puzzle.storm.charge { return none }
+  self = next
+  receipt
+}
+
+// Storms 1 and 101 have the same rods. These are three words for each, and then three strays.
+const samples = "STARE START DRESS STOW FORT SNAG STORM FORTH STEAK STORK EIGHT SNAKE "
+  + "STICKY SHRIEK SHRIMP STAR STORMY FORK"
+
+test "adding and swapping agree with a plain bolt, as each save is replayed" (picks: [u8; 30]) {
+  set_time_limit(120s)
+  (puzzle, choices) = (Puzzle(each(1, 101)), samples.words().list())
+  var progress = Progress {}, model = PlainBolt { on_rods: [none, none, none, none, none] }
+  for step, pick in picks {
+    // The step is added so that a run of small picks still tries every word.
+    word = choices[(Int(pick) + 7 * step) % choices.size]
+    before = copy progress
+    receipt = progress.play(puzzle, word, model.words())
+    expect receipt == model.enter(puzzle, word)
+    expect receipt is not none or progress == before
+    game = Game.after(puzzle.storm, progress.attempt(puzzle.number).words)
+    expect rods_of(game).map(rod => rod.word) == model.on_rods
+    expect stray_words(game) == model.strays and game.bolt.spent() == model.spent()
+  }
 }
