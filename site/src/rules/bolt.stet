@@ -122,6 +122,8 @@ pub fn Bolt.swap(edit self, replaced: Text, word: Text) {
 }
 
 pub fn Bolt.without(self, word: Str) -> Bolt {
+  claim result.words == @words.filter(other => other != word)
+
   var rest = copy self
   rest.remove(word)
   rest

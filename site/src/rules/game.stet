@@ -157,6 +157,11 @@ pub fn Game.swap(edit self, word: Str) -> Bool {
     rod == spot_after(word) or @word_at(rod) == (old self).word_at(rod)
   }
 
+  // The old word leaves the bolt, and takes no other with it.
+  claim every other in old @bolt.words {
+    @bolt.words.has(other) == not (result and (old self).word_at(spot_after(word)) == other)
+  }
+
   swap = @swap_for(word) else return false
   if not @can_afford(swap) { return false }
   @bolt.swap(swap.replaced, word)
@@ -194,10 +199,14 @@ pub proof fn no_letter_lies_on_a_balloon(game: Game) {
 }
 
 // The page keeps only a game's words, and plays them again after each move. That gives the same
-// words in the same order, for the same charge.
+// words in the same order, for the same charge, and each rod keeps its word.
 pub proof fn replaying_changes_nothing(game: Game) {
   claim if Game.after(game.storm, game.bolt.words) returns again {
     again.bolt.words == game.bolt.words and again.bolt.spent() == game.bolt.spent()
+  }
+
+  claim if Game.after(game.storm, game.bolt.words) returns again {
+    every rod in game.storm.rods { again.word_at(rod) == game.word_at(rod) }
   }
 
   if Game.after(game.storm, game.bolt.words) returns again {
