@@ -95,7 +95,11 @@ pub fn Progress.take_back(edit self, puzzle: Puzzle, word: Str) -> Int {
 
   var game = Game.after(puzzle.storm, @attempt(puzzle.number).words)
   refund = game.bolt.refund_for(word)
+  spec before = game.bolt.words
   game.take_back(word)
+
+  // Another tab may have removed the word already.
+  prove before.has(word) or game.bolt.words == before
   @record(puzzle.number, game)
   refund
 }
