@@ -98,36 +98,38 @@ These are **proved**, for every call that returns. The files are in site/src/rul
 | Rule | Where |
 |-|-|
 | The charge spent is the number of distinct beginnings of the bolt's words. | `Bolt`, `the_charge_counts_beginnings` |
-| Each of a storm's five rods stands where a listed word ends. Those words touch no balloon, and the charge covers them together. Playing them wins. | `Storm`, `every_storm_can_be_won` |
+| Each of a storm's five rods stands where a listed word ends. Those five are the storm's *known words*. They touch no balloon, the charge covers them together, and playing them wins. | `Storm`, `every_storm_can_be_won` |
 | No letter of a played word lies on a balloon, whether it was typed, swapped in, hinted or read from a save. | `Game`, `no_letter_lies_on_a_balloon` |
 | Letters are blocked exactly when one of them lands on a balloon, and the hit that's found is the first. | `first_hit`, `is_blocked` |
 | Storms 1 to 100 have no balloons. | `season.storm_numbered` |
 | Removing a word removes only that word. Every other keeps its whole path and its rod, and the storm stays the same. | `Bolt.remove`, `Game.take_back` |
 | A word costs 1 for each of its beginnings that the bolt lacks, and adding it takes just that. | `Bolt.cost_of`, `Game.play` |
-| A word's refund is 1 for each segment that no other word uses, and removing it gives back just that. Straight after it's added, that's what it cost. | `Bolt.refund_for`, `Game.take_back`, `a_refund_matches_the_cost` |
+| A word's refund is 1 for each of its beginnings that no other word has, and removing it gives back just that. Straight after it's added, that's what it cost. | `Bolt.refund_for`, `Game.take_back`, `a_refund_matches_the_cost` |
 | A word asks for a swap exactly when it's listed, unblocked, not in the bolt, and ends on a rod that has a word. The refund is that word's, and the cost is the new word's in the bolt without it. | `Game.swap_for` |
 | A swap is made exactly when the charge that's left, with the refund, covers the cost, and the charge changes by just those two. Otherwise nothing changes. | `Game.swap` |
 | After a swap the new word is on that rod, the old one alone has left the bolt, and every other rod keeps its word. | `Game.swap` |
-| A game has only listed, unblocked words, none of them twice, and never spends more than its charge. A word is refused only for one of those reasons, and a blocked one never for its cost. | `Game`, `Game.refusal` |
+| A game has only listed, unblocked words, none of them twice, and never spends more than its charge. Adding a word is refused only for one of those reasons, and a blocked one never for its cost. | `Game`, `Game.refusal` |
 | A game is won exactly when a word ends on every rod. | `Game.is_won` |
 | The rods stand from left to right, at least `rod_gap` (3) columns apart, so no word reaches two. | `Storm`, `no_word_reaches_two_rods` |
 | Within a season, a later storm never has more charge to spare than an earlier one, and each has at least 2. That's counted from its known words, which are only tested to be the cheapest. | `spare_charge_never_rises` |
 | A letter moves the bolt down one row, and sideways by its own bend, whatever came before it. | `a_letter_moves_by_its_bend` |
 | A rod's word is the earliest in the bolt that ends on it, and every other word is a stray. | `Game.word_at`, `rods_of`, `stray_words` |
-| A rod is open to some letters exactly when it has no word, and they can be finished into a word that ends on it and would be accepted now. | `rods_open_to` |
+| A rod is picked to glow exactly when it has no word, and the typed letters can be finished into a word that ends on it and would be accepted now. | `rods_open_to` |
 | Cost aside, letters lead to a rod exactly when it has no word, and a listed, unblocked word that begins with them ends on it. | `Rod.lies_ahead_of` |
 | Rebuilding a game from its words, as the page does after each move and on a reload, gives the same words in the same order, on the same rods, for the same charge. | `replaying_changes_nothing` |
 | A saved word is left out only if it's unlisted or blocked, or the charge can't cover it along with those that were kept. | `Game.after` |
-| A move is made on the saved words, and adds, removes or swaps in just its own word. A word that asks for a swap is never added as a stray. The swap is saved just when the charge covers it and the old word is among those that the page says it showed. A refused word changes no progress. | `Progress.play`, `Progress.take_back` |
+| A move adds, removes or swaps in just its own word, and a refused word changes no progress. | `Progress.play`, `Progress.take_back` |
+| A word that asks for a swap is never added as a stray. Enter makes the swap just when the charge covers it and this tab has shown the old word. | `Progress.play` |
 | Only a win earns stars: three if it costs no more than the storm's known words, two if it's within 2 of them, and otherwise one. A storm keeps the most that it has earned. | `Progress.play`, `Progress.take_back` |
-| Recording a move keeps its words, and changes no hints and no other storm. Counting a hint never panics. It adds 1 to that storm's hints, unless they're at their maximum of 2^56, and changes nothing else. | `Progress.play`, `Progress.take_back`, `Progress.count_hint` |
-| Of a damaged save's entries, each storm gets the whole of its first readable one, whatever the others hold, and nothing if it has none. Splitting the text into entries, and reading each one, are only tested. | `readable_attempts` |
-| A save counts as damaged exactly when it can't be read whole. | `damage_in` |
+| A move changes no count of hints, and no other storm. Counting a hint never panics. It adds 1 to that storm's hints, unless they're at their maximum of 2^56, and changes nothing else. | `Progress.play`, `Progress.take_back`, `Progress.count_hint` |
+| Of a damaged save's entries, each storm gets the whole of its first readable one, whatever the others hold, and nothing if it has none. Finding the entries, reading each one and passing them on are only tested. | `readable_attempts` |
+| A save counts as damaged exactly when the JSON reader refuses it. That misses some damage: a misspelled field name is passed over, so its words or stars are lost with no warning (REVIEWS.md, bug 1). | `damage_in` |
 
 The proofs stop at the edge of rules/. They don't say that the page passes these functions the right
-storm and word, or that it draws and saves their answers. Saved words are played again under the
-rules, but saved stars and hints are only checked, as they're read, to be in range. The claims take
-the list and the table of bends as given.
+storm, the right word and the newest save, or that it draws and saves their answers. After a failed
+save, it doesn't always (REVIEWS.md, bug 2). Saved words are played again under the rules, but saved
+stars and hints are only checked, as they're read, to be in range. The claims take the list and the
+table of bends as given.
 
 These are **only tested**:
 
@@ -149,7 +151,7 @@ These are **only tested**:
   at, and that the page warns of the damage and keeps the text.
 - That the list under the rods has just the words that begin with what's typed.
 - All that the page shows and does: the bends on the keys, the meter, the costs and refunds that it
-  prints, the messages, the aims, that the open rods glow, where the bolt and the balloons are drawn,
+  prints, the messages, the aims, that the right rods glow, where the bolt and the balloons are drawn,
   which keys and words are marked, each season's stars, the flash, saving, two tabs at once and a
   phone's layout. Labels for screen readers are read back, but no real screen reader has been tried.
 
