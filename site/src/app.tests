@@ -1,5 +1,5 @@
 import test_tabs { BoundingBox, BrowserTab, css, open_blank_tab, wait }
-import ./player { open_game, play_words, words_played }
+import ./player { open_game, open_phone, play_words, words_played }
 import ./rules/path { Spot }
 import ./sky/layout { Layout }
 
@@ -21,15 +21,6 @@ test "on a phone, the sky and the keys show together, and a word can be tapped i
   expect words_played(tab) == ["STOW"]
 }
 
-fn open_phone(width: Int, height: Int) -> BrowserTab {
-  tab = open_blank_tab()
-  tab.add_touch_screen()
-  tab.resize(width, height)
-  tab.visit("/?storm=101")
-  tab.set_frame_rate(4)
-  tab
-}
-
 // Checks that a balloon is drawn on the spot, and returns the room that it takes with its basket.
 fn balloon_box(tab: BrowserTab, spot: Spot) -> BoundingBox {
   sky = tab.bounding_box(css("canvas"))
@@ -48,7 +39,7 @@ fn balloon_box(tab: BrowserTab, spot: Spot) -> BoundingBox {
 test "on a phone, the balloons, keys, aims and Remove buttons all show, and none covers another" {
   set_time_limit(120s)
   (width, height) = each((390, 800), (800, 390))
-  tab = open_phone(width, height)
+  tab = open_phone(width, height, "/?storm=101")
   keys = tab.bounding_boxes(css(".key"))
 
   // The later words are strays, which move no key.
@@ -71,7 +62,7 @@ test "on a phone, the balloons, keys, aims and Remove buttons all show, and none
 
 test "on a phone, many strays scroll in their own row, and any can be removed" {
   set_time_limit(120s)
-  tab = open_phone(390, 800)
+  tab = open_phone(390, 800, "/?storm=101")
   enter = tab.bounding_box("Enter")
   play_words(tab, "star stab stay stem step stew")
   expect tab.bounding_box("Enter") == enter and not tab.overflows_horizontally(css("html"))
@@ -81,7 +72,7 @@ test "on a phone, many strays scroll in their own row, and any can be removed" {
 
 test "on a phone, a double click on the last stray spares the word that takes its place" {
   set_time_limit(120s)
-  tab = open_phone(390, 800)
+  tab = open_phone(390, 800, "/?storm=101")
   play_words(tab, "stead snag star")
   tab.double_click("Remove STAR")
   expect words_played(tab) == ["STEAD", "SNAG"]

@@ -1,8 +1,17 @@
 // What the page tests do and read, in a player's terms.
-import test_tabs { BrowserTab, css, open_tab }
+import test_tabs { BrowserTab, css, open_blank_tab, open_tab }
 
 pub fn open_game(address: Str = "/") -> BrowserTab {
   tab = open_tab(address)
+  tab.set_frame_rate(4)
+  tab
+}
+
+pub fn open_phone(width: Int, height: Int, address: Str) -> BrowserTab {
+  tab = open_blank_tab()
+  tab.add_touch_screen()
+  tab.resize(width, height)
+  tab.visit(address)
   tab.set_frame_rate(4)
   tab
 }

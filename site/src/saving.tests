@@ -1,12 +1,13 @@
 import json
-import test_tabs { BrowserTab, css, role }
-import ./player { charge, message, open_game, play_words, words_played }
+import test_tabs { BrowserTab, css, role, wait }
+import ./player { charge, message, open_game, open_phone, play_words, words_played }
 import ./rules/progress { Attempt, Progress }
 
 with test_tabs
 
 const some_lost = "Some of your saved progress couldn't be read."
 const all_lost = "Your saved progress couldn't be read at all."
+const not_saved = "Your changes couldn't be saved on this device."
 
 const four_stars = `{"latest":1,"attempts":[`
   + `[1,{"words":["STARE","STOW","STORM","STORK","STICKY"],"stars":3,"hints":0}],`
@@ -227,4 +228,28 @@ test "on a phone, the warning fits in the sky, and no key moves when it goes" {
   enter = tab.bounding_box("Enter")
   tab.click("Hint")
   expect alert(tab) == "" and tab.bounding_box("Enter") == enter
+}
+
+fn tap_in(tab: BrowserTab, word: Str) {
+  for letter in word.chars { tab.tap(css(".key b", text: "{letter}")) }
+  tab.tap("Enter")
+}
+
+test "on a phone, the notice of a failed save stays through a win, and goes once that's saved" {
+  set_time_limit(120s)
+  tab = open_phone(390, 800, "/?storm=1")
+  play_words(tab, "storm")
+  tab.set_storage_full(true)
+  play_words(tab, "stow")
+  expect tab.is_visible(not_saved)
+  for word in ["STORK", "STARE", "STICKY"] { tap_in(tab, word) }
+  wait(1s)
+  expect tab.count(css(".victory")) == 1 and alert(tab) == not_saved
+  tab.set_storage_full(false)
+  tab.tap("Next storm")
+  expect alert(tab) == ""
+  tab.reload()
+  tab.tap("Storm 2")
+  tab.tap("Storm 1, 3 stars")
+  expect words_played(tab) == ["STARE", "STOW", "STORM", "STORK", "STICKY"]
 }
