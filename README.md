@@ -70,6 +70,13 @@ Each storm of the second season has two to five balloons, in rows 1 to 3 and wit
 middle, which make its cheapest bolt cost more. No two of the 50 have the same rods, and no first
 letter alone can win more than 20 of them.
 
+## If a move can't be saved
+
+- Play goes on, and the page says "Your changes couldn't be saved on this device.", to screen readers
+  too, and also on a win. It says the same if Mute can't be saved.
+- The notice can't be dismissed, and covers no key, no button and no warning of damage. Each move tries
+  again, and the notice goes when one is saved.
+
 ## If a save is damaged
 
 - Each storm's entry stands by itself. One that can't be read starts afresh, and every other keeps
@@ -174,8 +181,9 @@ Players' saved games and links rely on them, so if a change fails the test of th
 undo it, and leave the record alone. No word may leave the list either, since a saved game could have
 it. rules/words.tests checks that, and says how to add one.
 
-It uses Stet's look, icons, dialog and toasts. The warning of a damaged save isn't a toast, since it
-has to go when a move is saved. The page leaves four parts that might have fitted:
+It uses Stet's look, icons, dialog and toasts. The warnings of a damaged save and a failed one aren't
+toasts, since they have to stay until a move is saved, and then go. The page leaves four parts that
+might have fitted:
 
 - **combobox,** since its list would cover the keys, and Enter has to play the word, not pick one.
 - **shortcuts,** since the only keys are those that type a word.

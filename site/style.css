@@ -76,11 +76,11 @@ h1 {
 .message.good { color: var(--gold) }
 .message.bad { color: var(--alarm) }
 
-/* It lies just above the towers' names, where it covers no letter and moves no key. */
-.damage {
-  position: absolute;
-  inset: auto 0 6%;
-  width: fit-content;
+/* One lies just above the towers' names, and two over them, to cover no letter and move no key. */
+.warnings { position: absolute; inset: auto 0 6%; display: grid; gap: 1px; pointer-events: none }
+.warnings:has(p + p) { bottom: 0 }
+
+.warnings p {
   margin: 0 auto;
   padding: 0.1rem 0.75rem;
   border-radius: var(--radius);
@@ -88,7 +88,6 @@ h1 {
   color: var(--alarm);
   font-size: 0.88rem;
   text-align: center;
-  pointer-events: none;
 }
 
 /* Toasts keep to the sky, where they can't cover a key. */

@@ -16,14 +16,7 @@ view Page() {
     <div class="stage">
       <Sky/>
       <Toolbar/>
-      if play.damage is some(damage) {
-        <p class="damage" role="alert">
-          match damage {
-            :partial(_) => "Some of your saved progress couldn't be read."
-            :total => "Your saved progress couldn't be read at all."
-          }
-        </p>
-      }
+      <Warnings/>
     </div>
     <div class="panel">
       <Meter/>
@@ -38,4 +31,20 @@ view Page() {
     </div>
     <toasts.ToastList/>
   </main>
+}
+
+view Warnings() {
+  <div class="warnings">
+    if play.damage is some(damage) {
+      <p role="alert">
+        match damage {
+          :partial(_) => "Some of your saved progress couldn't be read."
+          :total => "Your saved progress couldn't be read at all."
+        }
+      </p>
+    }
+    if play.has_failed_to_save {
+      <p role="alert">"Your changes couldn't be saved on this device."</p>
+    }
+  </div>
 }

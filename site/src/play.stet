@@ -17,8 +17,10 @@ live saved = saved_progress(on.outside_change: @reply = none)
 pub live progress = @saved.value
 pub live damage = @saved.damage
 
-live muting = storage.slot("muted", false)
+live muting = storage.slot("muted", false, shows_notice: false)
 pub live is_muted = @muting.value
+
+pub live has_failed_to_save = @saved.has_failed or @muting.has_failed
 
 pub var number: StormNumber = number_in_address() else @progress.latest
 live puzzle = Puzzle(@number)
@@ -128,6 +130,13 @@ pub fn flash_again() {
 }
 
 pub fn toggle_mute() { @muting.set(not @is_muted) }
+
+// If Mute couldn't be saved, each move tries it again, so that the notice goes once there's room.
+task save_muting {
+  restart on @progress
+
+  if @muting.has_failed { @muting.set(@is_muted) }
+}
 
 // Another tab can mute this one too.
 task fall_silent {

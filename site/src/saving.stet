@@ -8,7 +8,10 @@ const key = "progress"
 pub helper saved_progress(on.outside_change) {
   // The slot makes every write. It has to go on refusing a damaged text, since that's what has it
   // copy the text to "progress.unread" before saving over it.
-  live slot = storage.slot(key, Progress {}, on.outside_change: on.outside_change())
+  live slot =
+    storage.slot(key, Progress {}, shows_notice: false, on.outside_change: on.outside_change())
+
+  pub live has_failed = @slot.has_failed
 
   var text = Storage.get(:local, key)
   pub var damage: Damage? = if @text is some(text) { damage_in(text) } else { none }
