@@ -314,3 +314,43 @@ test "at any size, in play or on a win, the warnings show and cover no control, 
     }
   }
 }
+
+// Its first storm has STORM, which is saved, and STOW, which isn't. There's room again.
+fn tab_with_an_unsaved_word() -> BrowserTab {
+  tab = open_game("/?storm=1")
+  play_words(tab, "storm")
+  tab.set_storage_full(true)
+  play_words(tab, "stow")
+  tab.set_storage_full(false)
+  tab
+}
+
+test "once there's room, a tab saves its earlier moves too, and keeps another tab's storm" {
+  set_time_limit(120s)
+  first = tab_with_an_unsaved_word()
+  play_words(open_game("/?storm=2"), "wheat")
+  expect alert(first) == not_saved
+  play_words(first, "stork")
+  expect alert(first) == ""
+  play_words(first, "stare sticky")
+  first.reload()
+  expect first.has_text(css(".victory"), "You spent 14 charge")
+  first.click("Storm 1")
+  expect first.is_visible("Storm 1, 3 stars")
+  first.click("Storm 2, 0 stars")
+  expect words_played(first) == ["WHEAT"]
+}
+
+test "if another tab has changed the same storm, play goes on from the saved words" {
+  set_time_limit(120s)
+  (first, second) = (tab_with_an_unsaved_word(), open_game("/?storm=1"))
+  play_words(second, "stare")
+  play_words(first, "stork")
+  for _ in 0..2 {
+    for tab in [first, second] {
+      expect words_played(tab) == ["STARE", "STORM", "STORK"] and alert(tab) == ""
+      expect charge(tab) == "10 charge left 9 of 19 spent"
+      tab.reload()
+    }
+  }
+}
