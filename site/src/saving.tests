@@ -1,4 +1,5 @@
 import json
+import random
 import test_tabs { BrowserTab, css, role, wait }
 import ./player { charge, message, open_game, open_phone, play_words, words_played }
 import ./rules/progress { Attempt, Progress }
@@ -351,6 +352,69 @@ test "if another tab has changed the same storm, play goes on from the saved wor
       expect words_played(tab) == ["STARE", "STORM", "STORK"] and alert(tab) == ""
       expect charge(tab) == "10 charge left 9 of 19 spent"
       tab.reload()
+    }
+  }
+}
+
+// What a tab ought to hold: the storm that it shows, and its version of each that it couldn't save.
+data PlainTab { number: Int = 1, unsaved: Map<Int, Attempt> = Map() }
+
+// No two of these end on one spot, so none asks for a swap.
+const few_words: List<Text> = ["STAY", "STAB", "STEM"]
+
+// Plays or removes a word, takes a hint or goes to the other storm, in the page and in the model.
+fn make_move(tab: BrowserTab, edit model: PlainTab, saved: Progress, pick: Int) {
+  number = model.number
+  var attempt = model.unsaved.get(number) else saved.attempt(number)
+  if few_words.get(pick) is some(word) {
+    if attempt.words.has(word) {
+      tab.click("Remove {word}")
+      attempt.words.retain(other => other != word)
+    } else {
+      play_words(tab, word)
+      attempt.words.push(word)
+    }
+  } else if pick == few_words.size {
+    tab.click("Hint")
+    tab.press("escape")
+    attempt.hints += 1
+  } else {
+    model.number = 3 - number
+    tab.click("Storm {number}")
+    tab.click("Storm {model.number}, 0 stars")
+  }
+
+  model.unsaved[number] = attempt
+}
+
+test "as two tabs play and storage fills and empties, every move is saved or is said not to be" {
+  set_time_limit(240s)
+  var dice = random.new(each(1, 2))
+  tabs = [open_game("/?storm=1"), open_game("/?storm=1")]
+  var models = [PlainTab {}, PlainTab {}], saved = Progress {}
+  tabs[0].store(:local, "progress", json.encode(saved))
+  for _ in 0..30 {
+    (mover, is_full) = (dice.below(2), dice.below(2) == 0)
+    tabs[mover].set_storage_full(is_full)
+    make_move(tabs[mover], edit models[mover], saved, dice.below(few_words.size + 2))
+    if not is_full {
+      for number, attempt in replace(edit models[mover].unsaved, Map()) {
+        if attempt == saved.attempt(number) { continue }
+        saved.attempts[number] = attempt
+        if edit models[1 - mover].unsaved.get(number) is some(rival) {
+          rival = Attempt { words: attempt.words, hints: max(rival.hints, attempt.hints) }
+        }
+      }
+
+      expect alert(tabs[mover]) == ""
+    }
+
+    expect [1, 2].all(number => progress_in(tabs[0]).attempt(number) == saved.attempt(number))
+    for i, edit model in models {
+      model.unsaved.retain((number, attempt) => attempt != saved.attempt(number))
+      shown = model.unsaved.get(model.number) else saved.attempt(model.number)
+      expect words_played(tabs[i]).sorted() == shown.words.sorted()
+      expect model.unsaved.is_empty() or alert(tabs[i]) == not_saved
     }
   }
 }
