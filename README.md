@@ -76,13 +76,15 @@ letter alone can win more than 20 of them.
   too, and also on a win. It says the same if Mute can't be saved.
 - The notice can't be dismissed, and covers no key, no button and no warning of damage. Each move tries
   again, and the notice goes when one is saved.
+- Once there's room, a tab's next move is saved along with its earlier unsaved ones. The storms that
+  other tabs changed meanwhile are kept.
 
 ## If a save is damaged
 
 - Each storm's entry stands by itself. One that can't be read starts afresh, and every other keeps
   its words, stars and hints. A latest storm that can't be read is storm 1, and a link still wins.
 - If the text can't be read at all, such as one that's cut short, everything starts afresh. A tab
-  that was already open goes on with the last sound save that it had.
+  that was already open goes on with what it had.
 - The page says that some or all of the progress couldn't be read, to screen readers too, until a
   word, a swap, a removal, a hint or a change of storm has been saved. Play goes on meanwhile.
 - Before anything is saved over the damaged text, it's copied whole to `progress.unread`. If that
@@ -91,6 +93,9 @@ letter alone can win more than 20 of them.
 
 ## Limits
 
+- If another tab saves a change, even a hint, to a storm in which this one has unsaved moves, the saved
+  words stand and play goes on from them. That storm keeps the higher stars and the higher count of
+  hints. The notice stays until this tab next saves.
 - If two readable entries name one storm, nothing says which is its own, so the first is kept.
 - A storm's count of hints stops at 2^56, and hints are still given.
 - Stars and hints that are edited by hand are believed if they're in range, since nobody else is
@@ -129,14 +134,14 @@ These are **proved**, for every call that returns. The files are in site/src/rul
 | A word that asks for a swap is never added as a stray. Enter makes the swap just when the charge covers it and this tab has shown the old word. | `Progress.play` |
 | Only a win earns stars: three if it costs no more than the storm's known words, two if it's within 2 of them, and otherwise one. A storm keeps the most that it has earned. | `Progress.play`, `Progress.take_back` |
 | A move changes no count of hints, and no other storm. Counting a hint never panics. It adds 1 to that storm's hints, unless they're at their maximum of 2^56, and changes nothing else. | `Progress.play`, `Progress.take_back`, `Progress.count_hint` |
+| When a tab takes in a newer save, a storm that it hadn't changed is just as saved. One that it had keeps the tab's words, unless the save has a changed entry for it too, and gets the higher stars and hints. Noticing the newer save and writing the result are only tested. | `merged` |
 | Of a damaged save's entries, each storm gets the whole of its first readable one, whatever the others hold, and nothing if it has none. Finding the entries, reading each one and passing them on are only tested. | `readable_attempts` |
 | A save counts as damaged exactly when the JSON reader refuses it. That misses some damage: a misspelled field name is passed over, so its words or stars are lost with no warning (REVIEWS.md, bug 1). | `damage_in` |
 
 The proofs stop at the edge of rules/. They don't say that the page passes these functions the right
-storm, the right word and the newest save, or that it draws and saves their answers. After a failed
-save, it doesn't always (REVIEWS.md, bug 2). Saved words are played again under the rules, but saved
-stars and hints are only checked, as they're read, to be in range. The claims take the list and the
-table of bends as given.
+storm, the right word and the newest save, or that it draws and saves their answers. Saved words are
+played again under the rules, but saved stars and hints are only checked, as they're read, to be in
+range. The claims take the list and the table of bends as given.
 
 These are **only tested**:
 
@@ -154,6 +159,8 @@ These are **only tested**:
   cheapest finish. Both are tried on samples.
 - That the page passes on the words that it really showed, so that a tab offers a swap before it
   takes out a word that it had missed.
+- That every move is saved, or the page says that it isn't. Two tabs make random moves while storage
+  fills and empties, and are compared with a plain model.
 - That a damaged save's entries and latest storm are found, that one that's cut short isn't guessed
   at, and that the page warns of the damage and keeps the text.
 - That the list under the rods has just the words that begin with what's typed.
@@ -171,7 +178,7 @@ that each thunder stops the last. The real output was measured by hand, but nobo
 |-|-|
 | rules/ | The game, with no vars or views. A search proposes words, and `Storm` puts rods under them. |
 | play.stet | The state, and each move that a player can make. |
-| saving.stet | The save in the browser's storage, and going on from a damaged one. |
+| saving.stet | The save in the browser's storage, and going on when it fails or is damaged. |
 | sky/ | The canvas. picture.stet draws one frame, from back to front. |
 | panel/ | The keyboard, the lists and the dialogs. |
 

@@ -1,57 +1,65 @@
-// Keeps the player's progress in the browser, and goes on from what's left of a damaged save.
+// Keeps the player's progress in the browser, and goes on when a save fails or is damaged.
+import json
 import storage
 import ./rules/damage { Damage, damage_in }
+import ./rules/merge { merged }
 import ./rules/progress { Progress }
 
 const key = "progress"
 
 pub helper saved_progress(on.outside_change) {
   // The slot makes every write. It has to go on refusing a damaged text, since that's what has it
-  // copy the text to "progress.unread" before saving over it.
-  live slot =
-    storage.slot(key, Progress {}, shows_notice: false, on.outside_change: on.outside_change())
-
+  // copy the text to "progress.unread" before saving over it. Its own value is no use, since it
+  // stops following other tabs once a save has failed.
+  live slot = storage.slot(key, Progress {}, shows_notice: false, on.outside_change: catch_up())
+  live other_tabs = storage.watch(key, on.outside_change: catch_up())
   pub live has_failed = @slot.has_failed
 
   var text = Storage.get(:local, key)
   pub var damage: Damage? = if @text is some(text) { damage_in(text) } else { none }
-  pub live value = if @damage is some(:partial(rest)) { rest } else { @slot.value }
 
-  live other_tabs = storage.watch(key, on.outside_change: {
+  // What could last be read of the save, and the same with any moves that haven't been saved.
+  var stored = readable_part(@text, @damage) else Progress {}
+  pub var value = @stored
+
+  fn catch_up() {
     read_again()
     on.outside_change()
-  })
+  }
 
   fn read_again() {
     newest = Storage.get(:local, key)
     if newest == @text { return }
     @damage = if newest is some(text) { damage_in(text) } else { none }
     @text = newest
+    readable = readable_part(@text, @damage) else return
+    @value = merged(@stored, @value, readable)
+    @stored = readable
   }
 
-  // Makes the change to all that can be read of the newest save.
+  // Makes the change to all that can be read of the newest save, and saves any earlier ones with
+  // it.
   pub fn change<R: Owned>(make_change: pure fn(edit Progress) -> R) -> R {
     read_again()
-    outcome = if @damage is some(:partial(rest)) {
-      var changed = copy rest
-      made = make_change(edit changed)
-      if changed != rest { save_over_damage(changed) }
-      made
-    } else {
-      @slot.change(make_change)
+    before = copy @value
+    outcome = make_change(edit @value)
+    if @has_failed or @value != before {
+      // The slot may still hold its value from before the damage, and won't write one that equals
+      // it. So it gets what's left first, in case this change puts back just what the damage took.
+      if @damage is not none and not @has_failed { @slot.set(before) }
+      @slot.set(@value)
+      read_again()
     }
 
-    read_again()
     outcome
   }
+}
 
-  fn save_over_damage(changed: Progress) {
-    // The slot still holds its value from before the damage, and won't write one that equals it. So
-    // it gets what's left first, in case this change puts back just what the damage took.
-    @slot.set(@value)
-    @slot.set(changed)
-
-    // The damaged text is still there if storage is full, but play goes on.
-    if @slot.has_failed { @damage = :partial(changed) }
+// It's none if the text can't be read at all.
+fn readable_part(text: Text?, damage: Damage?) -> Progress? {
+  match damage {
+    none => json.try_decode<Progress>(text else return Progress {})
+    some(:partial(rest)) => rest
+    some(:total) => none
   }
 }

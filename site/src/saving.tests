@@ -418,3 +418,27 @@ test "as two tabs play and storage fills and empties, every move is saved or is 
     }
   }
 }
+
+test "unsaved moves are saved, whatever has become of the save and whether or not the tab heard" {
+  set_time_limit(240s)
+  is_heard = each(true, false)
+  tab = open_game()
+  second = `[2,{"words":["WHEAT"]}]`
+  for (text, in_second) in [
+    (some(save_of([`[1,{"words":["STORM"]}]`, second])), 1),
+    (some(save_of([`[1,{"stars":4}]`, second])), 1),
+    (some("{cut_short}"), 0),
+    (none, 0),
+  ] {
+    tab.store(:local, "progress", save_of([`[1,{"words":["STORM"]}]`]))
+    tab.set_storage_full(true)
+    play_words(tab, "stow")
+    tab.set_storage_full(false)
+    tab.store(:local, "progress", text, is_heard: is_heard)
+    play_words(tab, "stork")
+    expect progress_in(tab).attempt(1).words == ["STORM", "STOW", "STORK"] and alert(tab) == ""
+    expect progress_in(tab).attempt(2).words.size == in_second
+  }
+
+  expect tab.stored(:local, "progress.unread.2") == cut_short
+}
