@@ -64,6 +64,53 @@ test "a save that's cut short starts afresh, and its text is kept" {
   expect alert(tab) == "" and tab.stored(:local, "progress.unread") == cut_short
 }
 
+const two_storms = `{"latest":2,"attempts":[`
+  + `[1,{"words":["STARE","STOW","STORM","STORK","STICKY"],"stars":3,"hints":0}],`
+  + `[2,{"words":["WHEY"],"stars":2,"hints":1}]]}`
+
+test "a misspelled list of entries is announced, and its text is kept" {
+  set_time_limit(120s)
+  text = two_storms.replace("attempts", "attemptz")
+  tab = open_save(text)
+  expect tab.is_visible("Storm 2") and words_played(tab).is_empty() and alert(tab) == some_lost
+  play_words(tab, "wheat")
+  expect alert(tab) == "" and tab.stored(:local, "progress.unread") == text
+  expect progress_in(tab).attempts.values() == [Attempt { words: ["WHEAT"] }]
+}
+
+test "an entry with a misspelled name, or a number that's no storm's, starts afresh with a warning" {
+  set_time_limit(120s)
+  (right, wrong) = each((`[1,{"words"`, `[1,{"wordz"`), (`stars":3`, `starz":3`), ("[1,", "[901,"))
+  text = two_storms.replace(right, wrong)
+  tab = open_save(text)
+  expect words_played(tab) == ["WHEY"] and alert(tab) == some_lost
+  tab.click("Storm 2")
+  expect tab.is_visible("Storm 2, 2 stars")
+  tab.click("Storm 1, 0 stars")
+  expect words_played(tab).is_empty() and tab.stored(:local, "progress.unread") == text
+  expect progress_in(tab).attempts.values() == [Attempt { words: ["WHEY"], stars: 2, hints: 1 }]
+}
+
+test "an unlisted word is announced, and loses only itself" {
+  set_time_limit(120s)
+  text = two_storms.replace("STOW", "STOV")
+  tab = open_save(text, "/?storm=1")
+  expect words_played(tab) == ["STARE", "STORM", "STORK", "STICKY"] and alert(tab) == some_lost
+  expect charge(tab) == "6 charge left 13 of 19 spent"
+  tab.click("Storm 1")
+  tab.click("Storm 1, 3 stars")
+  play_words(tab, "stow")
+  expect tab.count(css(".victory")) == 1 and tab.stored(:local, "progress.unread") == text
+}
+
+test "a blocked word and a field that's left out get no warning" {
+  set_time_limit(120s)
+  tab = open_save(`{"latest":101,"attempts":[[101,{"words":["STORM","STARE"]}]]}`)
+  expect words_played(tab) == ["STARE"] and alert(tab) == ""
+  play_words(tab, "snag")
+  expect tab.stored_keys(:local) == ["progress"]
+}
+
 test "a first visit and a sound save get no warning" {
   set_time_limit(120s)
   tab = open_game()
