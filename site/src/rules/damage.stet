@@ -1,13 +1,25 @@
 // What's left of a saved text that can't be read as a whole.
 import json
 import ./progress { Attempt, Progress }
-import ./season { StormNumber }
+import ./season { StormNumber, storm_count }
+import ./words
 
 pub type Damage = partial(rest: Progress) | total
+
+// Every entry is a storm's, and has only listed words.
+spec fn is_playable(progress: Progress) -> Bool {
+  every number, attempt in progress.attempts {
+    1 <= number <= storm_count and every word in attempt.words { words.is_listed(word) }
+  }
+}
 
 // It's none if the text is sound.
 pub fn damage_in(text: Str) -> Damage? {
   claim (result is none) == (json.try_decode<Progress>(text) is not none)
+
+  // What's read has no entry or word that the game would then pass over without a warning.
+  claim if result is none and json.try_decode<Progress>(text) is some(saved) { is_playable(saved) }
+  claim if result is some(:partial(rest)) { is_playable(rest) }
 
   if json.try_decode<Progress>(text) is not none { return none }
 

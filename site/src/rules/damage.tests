@@ -55,6 +55,27 @@ test "what the page saves is sound, and is never guessed at if it's cut short" (
   expect damage_in(text.first_bytes(Sim.below(text.size))) == :total
 }
 
+const full_save = `{"latest":2,"attempts":[[1,{"words":["STOW","STORM"],"stars":3,"hints":0}],`
+  + `[2,{"words":["WHEY"],"stars":2,"hints":1}],[150,{"words":[],"stars":0,"hints":7}]]}`
+
+test "any slip of one character is damage, unless the game could have written the result" {
+  for at in 0..full_save.size {
+    for slip in ["", "z", "V", "L", "0", "1", "9", ",", "]", "}", `"`] {
+      for skipped in 0..=1 {
+        text = "{full_save[..at]}{slip}{full_save[at + skipped..]}"
+        expect (damage_in(text) is none) == could_be_written(text)
+      }
+    }
+  }
+}
+
+fn could_be_written(text: Str) -> Bool {
+  saved = json.try_decode<Progress>(text) else return false
+  json.encode(saved) == text and saved.attempts.all((number, attempt) => {
+    1 <= number <= 150 and attempt.words.all(word => words.all.has(word))
+  })
+}
+
 test "of two entries for one storm, the first that can be read is kept" {
   rest = rest_of(`{"attempts":[[1,{"stars":4}],` + sound_entry + `,[1,{"stars":1}]]}`)
   expect rest.attempt(1) == sound_attempt
