@@ -81,8 +81,11 @@ letter alone can win more than 20 of them.
 
 ## If a save is damaged
 
-- Each storm's entry stands by itself. One that can't be read starts afresh, and every other keeps
-  its words, stars and hints. A latest storm that can't be read is storm 1, and a link still wins.
+- A field name that the game doesn't write, a storm number outside 1 to 150 and an unlisted word all
+  count as damage, as does a value of the wrong kind, such as null. A field that's left out doesn't.
+- Each storm's entry stands by itself. One that can't be read, or has such a name or number, starts
+  afresh, and every other keeps its words, stars and hints. An unlisted word loses only itself. A
+  latest storm that can't be read is storm 1, and a link still wins.
 - If the text can't be read at all, such as one that's cut short, everything starts afresh. A tab
   that was already open goes on with what it had.
 - The page says that some or all of the progress couldn't be read, to screen readers too, until a
@@ -99,7 +102,9 @@ letter alone can win more than 20 of them.
 - If two readable entries name one storm, nothing says which is its own, so the first is kept.
 - A storm's count of hints stops at 2^56, and hints are still given.
 - Stars and hints that are edited by hand are believed if they're in range, since nobody else is
-  cheated.
+  cheated. So is one listed word, or one storm's number, in place of another, and any word that the
+  charge then can't cover is left out with no warning.
+- A missing bracket makes the whole save unreadable.
 - A browser's crash can lose the last minute of saves. By Stet's guide, this storage can also lose
   one of two moves that tabs make within milliseconds.
 
@@ -135,8 +140,8 @@ These are **proved**, for every call that returns. The files are in site/src/rul
 | Only a win earns stars: three if it costs no more than the storm's known words, two if it's within 2 of them, and otherwise one. A storm keeps the most that it has earned. | `Progress.play`, `Progress.take_back` |
 | A move changes no count of hints, and no other storm. Counting a hint never panics. It adds 1 to that storm's hints, unless they're at their maximum of 2^56, and changes nothing else. | `Progress.play`, `Progress.take_back`, `Progress.count_hint` |
 | When a tab takes in a newer save, a storm that it hadn't changed is just as saved. One that it had keeps the tab's words, unless the save has a changed entry for it too, and gets the higher stars and hints. Noticing the newer save and writing the result are only tested. | `merged` |
-| Of a damaged save's entries, each storm gets the whole of its first readable one, whatever the others hold, and nothing if it has none. Finding the entries, reading each one and passing them on are only tested. | `readable_attempts` |
-| A save counts as damaged exactly when the JSON reader refuses it. That misses some damage: a misspelled field name is passed over, so its words or stars are lost with no warning (REVIEWS.md, bug 1). | `damage_in` |
+| Of a damaged save's entries, each storm gets the whole of its first readable one, less any unlisted words, whatever the others hold, and nothing if it has none. An entry is readable if the strict JSON reader takes it and its number is a storm's. Finding the entries and passing them on are only tested. | `readable_attempts`, `read_entry` |
+| A save counts as damaged exactly when the strict JSON reader refuses it, or it has a storm number outside 1 to 150 or an unlisted word. What's left of it has neither. That the reader refuses a misspelled name is only tested. | `damage_in`, `read_sound` |
 
 The proofs stop at the edge of rules/. They don't say that the page passes these functions the right
 storm, the right word and the newest save, or that it draws and saves their answers. Saved words are
@@ -162,7 +167,8 @@ These are **only tested**:
 - That every move is saved, or the page says that it isn't. Two tabs make random moves while storage
   fills and empties, and are compared with a plain model.
 - That a damaged save's entries and latest storm are found, that one that's cut short isn't guessed
-  at, and that the page warns of the damage and keeps the text.
+  at, and that the page warns of the damage and keeps the text. A slip is tried at each character of a
+  save, and has to count as damage unless the game could have written the result.
 - That the list under the rods has just the words that begin with what's typed.
 - All that the page shows and does: the bends on the keys, the meter, the costs and refunds that it
   prints, the messages, the aims, that the right rods glow, where the bolt and the balloons are drawn,

@@ -1,7 +1,6 @@
 // Keeps the player's progress in the browser, and goes on when a save fails or is damaged.
-import json
 import storage
-import ./rules/damage { Damage, damage_in }
+import ./rules/damage { Damage, damage_in, read_sound }
 import ./rules/merge { merged }
 import ./rules/progress { Progress }
 
@@ -11,7 +10,14 @@ pub helper saved_progress(on.outside_change) {
   // The slot makes every write. It has to go on refusing a damaged text, since that's what has it
   // copy the text to "progress.unread" before saving over it. Its own value is no use, since it
   // stops following other tabs once a save has failed.
-  live slot = storage.slot(key, Progress {}, shows_notice: false, on.outside_change: catch_up())
+  live slot = storage.slot(
+    key,
+    Progress {},
+    from_text: read_sound,
+    shows_notice: false,
+    on.outside_change: catch_up(),
+  )
+
   live other_tabs = storage.watch(key, on.outside_change: catch_up())
   pub live has_failed = @slot.has_failed
 
@@ -58,7 +64,7 @@ pub helper saved_progress(on.outside_change) {
 // It's none if the text can't be read at all.
 fn readable_part(text: Text?, damage: Damage?) -> Progress? {
   match damage {
-    none => json.try_decode<Progress>(text else return Progress {})
+    none => read_sound(text else return Progress {})
     some(:partial(rest)) => rest
     some(:total) => none
   }

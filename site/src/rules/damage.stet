@@ -1,5 +1,5 @@
 // What's left of a saved text that can't be read as a whole.
-import json
+import json { Json }
 import ./progress { Attempt, Progress }
 import ./season { StormNumber, storm_count }
 import ./words
@@ -13,15 +13,36 @@ spec fn is_playable(progress: Progress) -> Bool {
   }
 }
 
+// Unlike the usual reader, it refuses a name that T doesn't have, and a null in place of a list.
+fn read_strictly<T: Json + Owned>(text: Str) -> T? {
+  json.decode_strict<T>(text) catch _ { none }
+}
+
+// It's none if the text is damaged.
+pub fn read_sound(text: Str) -> Progress? {
+  claim match read_strictly<Progress>(text) {
+    some(saved) if is_playable(saved) => result == saved
+    else => result is none
+  }
+
+  saved = try read_strictly<Progress>(text)
+  for number, attempt in saved.attempts {
+    if StormNumber.of(number) is none or not attempt.words.all(it => words.is_listed(it)) {
+      return none
+    }
+  }
+
+  saved
+}
+
 // It's none if the text is sound.
 pub fn damage_in(text: Str) -> Damage? {
-  claim (result is none) == (json.try_decode<Progress>(text) is not none)
+  claim (result is none) == (read_strictly<Progress>(text) is some(saved) and is_playable(saved))
 
-  // What's read has no entry or word that the game would then pass over without a warning.
-  claim if result is none and json.try_decode<Progress>(text) is some(saved) { is_playable(saved) }
+  // What's left has no entry or word that the game would then pass over.
   claim if result is some(:partial(rest)) { is_playable(rest) }
 
-  if json.try_decode<Progress>(text) is not none { return none }
+  if read_sound(text) is not none { return none }
 
   // A repeated name or deep nesting in one entry mustn't stop the others from being read.
   options = json.Options { allow_duplicates: true, keep_deeper_raw: true }
@@ -34,7 +55,18 @@ pub fn damage_in(text: Str) -> Damage? {
   :partial(Progress { latest, attempts: readable_attempts(entries) })
 }
 
-fn read_entry(entry: Str) -> (Int, Attempt)? { json.try_decode<(Int, Attempt)>(entry) }
+fn read_entry(entry: Str) -> (Int, Attempt)? {
+  // An unlisted word loses only itself.
+  claim match read_strictly<(Int, Attempt)>(entry) {
+    some((number, saved)) if 1 <= number <= storm_count =>
+      result == (number, Attempt { ..saved, words: saved.words.filter(it => words.is_listed(it)) })
+    else => result is none
+  }
+
+  (number, saved) = try read_strictly<(Int, Attempt)>(entry)
+  if StormNumber.of(number) is none { return none }
+  (number, Attempt { ..saved, words: saved.words.filter(it => words.is_listed(it)) })
+}
 
 fn readable_attempts(entries: [Text]) -> Map<Int, Attempt> {
   // A storm gets the whole of its first readable entry, whatever the other entries hold, and

@@ -23,11 +23,28 @@ const bad_entries: List<Text> = [
   `[2,{"hints":72057594037927937}]`,
   `[2,{"hints":1e999}]`,
   `[2,{"words":"WHEY"}]`,
+  `[2,{"words":null}]`,
+  `[2,{"wordz":["WHEY"]}]`,
+  `[2,{"words":["WHEY"],"moons":1}]`,
+  `[0,{}]`,
+  `[151,{}]`,
   `[2,{"words":["\ud800",7]}]`,
   `[2,{"words":` + "[".repeat(20_000) + "]".repeat(20_000) + "}]",
 ]
 
-test "bad entries, wherever they're put, cost no sound one" (saved: Progress, places: [u8; 3]) {
+// The same progress as the game could have saved it, with storms' numbers and listed words.
+fn playable(drawn: Progress) -> Progress {
+  var saved = Progress { latest: drawn.latest }
+  for number, attempt in drawn.attempts {
+    listed = attempt.words.map(_ => words.all[Sim.below(words.all.size)])
+    saved.attempts[number.floor_mod(storm_count) + 1] = Attempt { ..attempt, words: listed }
+  }
+
+  saved
+}
+
+test "bad entries, wherever they're put, cost no sound one" (drawn: Progress, places: [u8; 3]) {
+  saved = playable(drawn)
   var entries = saved.attempts.map((number, attempt) => json.encode((number, attempt)))
   for place in places {
     entries.insert(Int(place) % (entries.size + 1), bad_entries[Sim.below(bad_entries.size)])
@@ -49,9 +66,10 @@ test "a bad latest storm is the first, and costs no entry" {
   expect rest.latest == 1 and rest.attempt(1) == sound_attempt
 }
 
-test "what the page saves is sound, and is never guessed at if it's cut short" (saved: Progress) {
+test "what the page saves is sound, and is never guessed at if it's cut short" (drawn: Progress) {
+  saved = playable(drawn)
   text = json.encode(saved)
-  expect damage_in(text) is none
+  expect damage_in(text) is none and read_sound(text) == saved
   expect damage_in(text.first_bytes(Sim.below(text.size))) == :total
 }
 
@@ -81,5 +99,13 @@ test "of two entries for one storm, the first that can be read is kept" {
   expect rest.attempt(1) == sound_attempt
 }
 
-expect rest_of(`{"latest":9,"attempts":7}`) == Progress { latest: 9 }
+test "an unlisted word, or a name outside the entries, costs nothing else" {
+  word = each("STOV", "stow", "STO", "")
+  entry = sound_entry.replace(`["STORM"]`, json.encode([word, "STORM", word]))
+  for text in [`{"attempts":[` + entry + "]}", `{"latezt":9,"attempts":[` + sound_entry + "]}"] {
+    expect rest_of(text).latest == 1 and rest_of(text).attempt(1) == sound_attempt
+  }
+}
+
+expect rest_of(`{"latest":9,"attempts":` + each("7", "null") + "}") == Progress { latest: 9 }
 expect damage_in(each("", "null", "7", "[{sound_entry}]")) == :total

@@ -7,7 +7,19 @@ const alphabet = "ABCDEFGHIJKLMNOPQRSTUVWXYZ"
 const source: Str = embed "words.txt"
 pub const all: List<Text> = source.words().list().map(word => "{word}")
 
-pub fn is_listed(word: Str) -> Bool { all.has(word) }
+// Every word of a save is looked up each time that it's read, so they're kept in a set too.
+type Index { words: Set<Text> }
+  claim every word: Text { @words.has(word) == all.has(word) }
+
+fn Index.new() -> Index { Index { words: Set.of(all) } }
+
+const index = Index()
+
+pub fn is_listed(word: Str) -> Bool {
+  claim result == all.has(word)
+
+  index.words.has(word)
+}
 
 // The listed words that begin with these letters, in alphabetical order.
 pub fn starting_with(beginning: Str) -> [Text] {
