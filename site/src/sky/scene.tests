@@ -101,6 +101,23 @@ test "a word can be forked from the bolt by clicking letters in the sky" {
   }
 }
 
+test "clicks on the first letter of a wide badge pick its branches in turn" {
+  set_time_limit(120s)
+  (width, words, x, y, picks) = each(
+    (390, "storm bang eight", 167.0, 106.0, "SBES"),
+    (1280, "storm bang eight trap", 376.0, 216.0, "SBETS"),
+  )
+
+  tab = open_game()
+  tab.resize(width, 800)
+  play_words(tab, words)
+  for letter in picks.chars {
+    wait(1s)
+    click_sky(tab, x, y)
+    expect tab.value("Your word") == "{letter}"
+  }
+}
+
 test "a tower lights up once its rod is reached" {
   set_time_limit(120s)
   tab = open_game()
