@@ -1,12 +1,16 @@
 // The canvas is 880 by 800 here, so a spot is at x = 440 + 40 * column and y = 136 + 80 * row.
 import test_tabs { BrowserTab, css, wait }
-import ../player { click_sky, open_game, play_words, press_keys }
+import ../player { click_sky, open_game, play_words, press_keys, words_played }
 
 with test_tabs
 
 // Which badge is drawn at a spot, going by its color just above the letter.
 fn badge_at(tab: BrowserTab, column: Int, row: Int) -> Text {
-  color = tab.color_at(css("canvas"), F64(440 + 40 * column), F64(136 + 80 * row - 9))
+  badge_under(tab, F64(440 + 40 * column), F64(136 + 80 * row - 9))
+}
+
+fn badge_under(tab: BrowserTab, x: F64, y: F64) -> Text {
+  color = tab.color_at(css("canvas"), x, y)
   match (color.r, color.g, color.b) {
     (0x21, 0x1c, 0x58) => "paid"
     (0x2a, 0x21, 0x40) => "typed"
@@ -115,6 +119,27 @@ test "clicks on the first letter of a wide badge pick its branches in turn" {
     wait(1s)
     click_sky(tab, x, y)
     expect tab.value("Your word") == "{letter}"
+  }
+}
+
+// This goes only by the canvas's colors, so it knows nothing of how wide a badge is, or which is on
+// top. On a phone, the first row is at y = 106, and its columns are 18 pixels apart.
+test "a click on any part of a badge that shows picks that badge, however they overlap" {
+  set_time_limit(240s)
+  words = each("storm bang eight dress", "dress storm bang eight", "stay dare cart bang rain")
+  tab = open_game()
+  tab.resize(390, 800)
+  play_words(tab, words)
+  wait(2s)
+  points = List
+    .filled_by(24, i => (F64(141 + 5 * i / 2), F64(101 + 5 * (i % 2))))
+    .filter(((x, y)) => badge_under(tab, x, y) == "paid")
+  expect points.size >= 8
+  for (x, y) in points {
+    click_sky(tab, x, y)
+    wait(250ms)
+    expect words_played(tab).any(word => word[..1] == tab.value("Your word"))
+    expect badge_under(tab, x, y) == "typed"
   }
 }
 
