@@ -21,7 +21,8 @@ It's written in Stet, whose pages are experimental. It has only been tried in Ch
   too little for the other rods. If your letters aren't a word yet, and only words that cost too
   much lead from them to a rod, the page says so.
 - **Share trunks.** STORM costs 5, and STORK then costs 1. Click a letter of the bolt to fork from
-  there, and again for the next branch if several cross. Remove a word to get its own letters back.
+  there, and again for the next branch if several cross. Any part of a badge will do, and where two
+  overlap, the one on top gets the click. Remove a word to get its own letters back.
 - **Swap in a better word.** If its rod has a word already, Enter swaps them.
 - **Spend less for more stars.** The cheapest bolt earns three, and one within 2 of it earns two.
   Hints cost no stars, but your result says how many you took.
@@ -169,6 +170,7 @@ These are **only tested**:
 - That a damaged save's entries and latest storm are found, that one that's cut short isn't guessed
   at, and that the page warns of the damage and keeps the text. A slip is tried at each character of a
   save, and has to count as damage unless the game could have written the result.
+- That a click picks the badge that shows there, which is checked against the canvas's own pixels.
 - That the list under the rods has just the words that begin with what's typed.
 - All that the page shows and does: the bends on the keys, the meter, the costs and refunds that it
   prints, the messages, the aims, that the right rods glow, where the bolt and the balloons are drawn,

@@ -82,6 +82,7 @@ h1 {
 
 .warnings p {
   margin: 0 auto;
+  pointer-events: auto;
   padding: 0.1rem 0.75rem;
   border-radius: var(--radius);
   background: var(--raised);

@@ -3,6 +3,7 @@ import browser
 import math { tau }
 import vectors { vec2 }
 import ../rules/path { Spot }
+import ./badges { Mark }
 import ./layout { Layout }
 import ./paint { Pen }
 
@@ -59,12 +60,13 @@ fn shade(pen: Pen, glare: F64) {
 // A ring round the balloon that stopped the bolt, and a cross on its spot.
 pub fn mark_hit(pen: Pen, layout: Layout, spot: Spot) {
   (center, radius) = (layout.point(spot), layout.balloon_radius())
-  paint.disc(pen, center, radius * 0.62, "#2a0f2a")
+  mark = Mark.on(layout)
+  paint.disc(pen, center, mark.disc_radius, "#2a0f2a")
   pen.begin_path()
-  pen.arc(center.x, center.y, radius * 1.35, 0, tau)
+  pen.arc(center.x, center.y, mark.ring_radius, 0, tau)
   for arm in [vec2(0.3, 0.3), vec2(0.3, -0.3)] {
     paint.trace_line(pen, [center - arm * radius, center + arm * radius])
   }
 
-  paint.stroke(pen, "#ffffff", max(radius * 0.15, 1.5))
+  paint.stroke(pen, "#ffffff", mark.line_width)
 }

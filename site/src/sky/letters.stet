@@ -1,9 +1,10 @@
 // The letters that are written on the bolt.
 import browser
-import ../rules/path { Spot, bend, spot_after }
+import ../rules/path { Spot, bend }
 import ../rules/rods { Rod }
+import ./badges { Badge, badges_of, edge_width, feeler_radius }
 import ./balloon
-import ./layout { Layout, Point }
+import ./layout { Layout }
 import ./motion { Motion }
 import ./paint { Pen }
 import ./targets { Target }
@@ -14,7 +15,7 @@ pub table Look | fill: Str | edge: Str | ink: Str {
   on_rod       | "#ffd37a" | "#fff3d6" | "#14102a"
 }
 
-// Branches may cross at a spot, and then share one badge there. A balloon gets a mark instead.
+// A balloon gets a mark in place of a badge.
 pub fn draw_letters(
   pen: Pen,
   layout: Layout,
@@ -23,35 +24,33 @@ pub fn draw_letters(
   balloons: [Spot],
   typed: Str,
 ) {
-  grown = motion.growth.filter((_, share) => share == 1.0).keys()
-  for spot, segments in grown.group_by(segment => spot_after(segment)) {
-    if balloons.has(spot) {
-      balloon.mark_hit(pen, layout, spot)
+  for badge in badges_of(motion.grown()) {
+    if balloons.has(badge.spot) {
+      balloon.mark_hit(pen, layout, badge.spot)
       continue
     }
 
-    look: Look = if rods.any(rod => rod.spot == spot and rod.word is not none) {
+    look: Look = if rods.any(rod => rod.spot == badge.spot and rod.word is not none) {
       :on_rod
-    } else if segments.any(segment => typed.starts_with(segment)) {
+    } else if badge.segments.any(segment => typed.starts_with(segment)) {
       :typed
     } else {
       :paid
     }
 
-    letters = Set.of(segments.map(segment => "{segment[segment.size - 1..]}")).keys()
-    draw_badge(pen, layout, letters.join("·"), layout.point(spot), look)
+    draw_badge(pen, layout, badge, look)
   }
 }
 
-fn draw_badge(pen: Pen, layout: Layout, text: Str, center: Point, look: Look) {
-  radius = layout.badge_radius()
-  half_width = radius * (0.65 + 0.35 * F64(text.char_count()))
+fn draw_badge(pen: Pen, layout: Layout, badge: Badge, look: Look) {
+  (center, radius) = (layout.point(badge.spot), layout.badge_radius())
+  half_width = badge.half_width(layout)
   pen.begin_path()
   pen.round_rect(center.x - half_width, center.y - radius, 2.0 * half_width, 2.0 * radius, radius)
   pen.fill_style = look.fill
   pen.fill()
-  paint.stroke(pen, look.edge, 1.3)
-  paint.write(pen, text, center, radius * 1.15, look.ink)
+  paint.stroke(pen, look.edge, edge_width)
+  paint.write(pen, badge.text(), center, radius * 1.15, look.ink)
 }
 
 // Each has a dark backing, so that it can be read where the bolt passes behind it.
@@ -60,7 +59,7 @@ pub fn draw_next_letters(pen: Pen, layout: Layout, feelers: [Target]) {
   for feeler in feelers {
     letter = feeler.letters[feeler.letters.size - 1]
     color = if bend(letter) < 0 { "#7fd8ff" } else { "#ffb08a" }
-    paint.disc(pen, feeler.point, size * 0.75, "#12142f")
+    paint.disc(pen, feeler.point, feeler_radius(layout), "#12142f")
     paint.write(pen, "{Char(letter)}", feeler.point, size * 1.05, color)
   }
 }

@@ -30,6 +30,9 @@ pub fn Motion.advance(edit self, game: Game, leader: Str, seconds: F64) {
   @flash_age = if game.is_won() { (@flash_age else 0.0) + seconds } else { none }
 }
 
+// The segments that show in full, and so have their letters.
+pub fn Motion.grown(self) -> List<Text> { @growth.filter((_, share) => share == 1.0).keys() }
+
 pub fn Motion.restart_flash(edit self) { @flash_age = none }
 
 // A segment starts once the one above it is whole.

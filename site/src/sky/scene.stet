@@ -10,8 +10,8 @@ import ./picture { Picture }
 import ./targets
 import ./weather
 
-// The layout of the latest frame, which is what a click is aimed at.
-var shown: Layout? = none
+// The layout and the badges of the latest frame, which are what a click is aimed at.
+var shown: (Layout, List<Text>)? = none
 
 pub view Sky() {
   var is_over_letter = false
@@ -47,7 +47,9 @@ fn whereabouts(balloons: [Spot]) -> Text {
 
 fn letters_under(event: PointerEvent) -> Text? {
   if play.game.is_won() { return none }
-  targets.letters_at(try @shown, play.game.bolt, play.balloons, play.typed, vec2(event.x, event.y))
+  (layout, grown) = try @shown
+  click = vec2(event.x, event.y)
+  targets.letters_at(layout, play.game.bolt, play.balloons, grown, play.typed, click)
 }
 
 fn fork_at(event: PointerEvent) {
@@ -72,7 +74,7 @@ fn animate(canvas: HTMLCanvasElement) {
     (width, height) = (F64(canvas.client_width), F64(canvas.client_height))
     if width == 0.0 or height == 0.0 { continue }
     layout = Layout { width, height, reach: motion.reach }
-    @shown = layout
+    @shown = (layout, motion.grown())
     fit_pixels(pen, layout)
     Picture {
       layout,

@@ -126,13 +126,13 @@ test "clicks on the first letter of a wide badge pick its branches in turn" {
 // top. On a phone, the first row is at y = 106, and its columns are 18 pixels apart.
 test "a click on any part of a badge that shows picks that badge, however they overlap" {
   set_time_limit(240s)
-  words = each("storm bang eight dress", "dress storm bang eight", "stay dare cart bang rain")
+  words = each("storm bang eight dress", "dress storm bang eight", "dare stay cart rain")
   tab = open_game()
   tab.resize(390, 800)
   play_words(tab, words)
   wait(2s)
   points = List
-    .filled_by(24, i => (F64(141 + 5 * i / 2), F64(101 + 5 * (i % 2))))
+    .filled_by(40, i => (F64(139 + 3 * i / 2), F64(101 + 5 * (i % 2))))
     .filter(((x, y)) => badge_under(tab, x, y) == "paid")
   expect points.size >= 8
   for (x, y) in points {

@@ -4,6 +4,7 @@ import ../rules/balloons { is_blocked, leader_of }
 import ../rules/bolt { Bolt, beginnings }
 import ../rules/path { Spot, spot_after }
 import ../rules/words
+import ./badges { badges_of, feeler_radius }
 import ./layout { Layout, Point }
 
 // A click at `point` types `letters`.
@@ -26,24 +27,41 @@ pub fn feelers(layout: Layout, bolt: Bolt, balloons: [Spot], typed: Str) -> List
 
   // Where rows are close, a column can run into a balloon or a badge. The keyboard still has those
   // letters.
-  clearance = layout.balloon_radius() + 0.75 * layout.badge_radius()
+  clearance = layout.balloon_radius() + feeler_radius(layout)
   found.retain(it => balloons.all(spot => (layout.point(spot) - it.point).length() > clearance))
   badges = bolt.segments.map(segment => layout.point(spot_after(segment)))
   found.filter(it => badges.all(badge => (badge - it.point).length() > 1.5 * layout.badge_radius()))
 }
 
-pub fn letters_at(layout: Layout, bolt: Bolt, balloons: [Spot], typed: Str, click: Point) -> Text? {
-  badges = (bolt.segments.keys() + beginnings(leader_of(typed, balloons))).map(letters => Target {
-    letters,
-    point: layout.point(spot_after(letters)),
-  })
+// `grown` has the segments whose badges were last drawn, in the order that they were.
+pub fn letters_at(
+  layout: Layout,
+  bolt: Bolt,
+  balloons: [Spot],
+  grown: [Text],
+  typed: Str,
+  click: Point,
+) -> Text? {
+  segments = grown + bolt.segments.keys() + beginnings(leader_of(typed, balloons))
+  offered = feelers(layout, bolt, balloons, typed)
+  targets =
+    segments.map(letters => Target { letters, point: layout.point(spot_after(letters)) }) + offered
 
-  targets = badges + feelers(layout, bolt, balloons, typed)
-  nearest = try targets.min_by(it => (it.point - click).length().sort_key())
-  if (nearest.point - click).length() > 2.0 * layout.badge_radius() { return none }
+  // What's on top takes the click. If nothing is under it, a near miss will do.
+  top_spot = badges_of(grown).last_where(it => it.covers(layout, balloons, click))?.spot
+  top_feeler = offered.last_where(it => (it.point - click).length() <= feeler_radius(layout))
+  point = if top_spot is some(spot) {
+    layout.point(spot)
+  } else if top_feeler is some(feeler) {
+    feeler.point
+  } else {
+    nearest = try targets.min_by(it => (it.point - click).length().sort_key())
+    if (nearest.point - click).length() > 2.0 * layout.badge_radius() { return none }
+    nearest.point
+  }
 
   // Where branches share a badge, each click picks the next.
-  branches = Set.of(targets.filter(it => it.point == nearest.point).map(it => it.letters)).keys()
-  current = branches.find(typed) else return nearest.letters
+  branches = Set.of(targets.filter(it => it.point == point).map(it => it.letters)).keys()
+  current = branches.find(typed) else return branches[0]
   branches[(current + 1) % branches.size]
 }

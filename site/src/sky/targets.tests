@@ -1,5 +1,10 @@
 const laptop = Layout { width: 880.0, height: 800.0 }
 
+// The bolt has grown in full, and there are no balloons.
+fn click_on(layout: Layout, bolt: Bolt, typed: Str, click: Point) -> Text? {
+  letters_at(layout, bolt, [], bolt.segments.keys(), typed, click)
+}
+
 test "a feeler is offered where each unpaid next letter would land" {
   expect feelers(laptop, Bolt.of(["STORM"]), [], "STOR") == [
     Target { letters: "STORE", point: vec2(320.0, 536.0) },
@@ -10,14 +15,14 @@ test "a feeler is offered where each unpaid next letter would land" {
 
 test "clicks on a shared badge take turns between its branches" {
   bolt = Bolt.of(["STAR", "STRAW"])
-  expect letters_at(laptop, bolt, [], "", vec2(283.0, 373.0)) == "STA"
-  expect letters_at(laptop, bolt, [], "STA", vec2(283.0, 373.0)) == "STR"
-  expect letters_at(laptop, bolt, [], "", vec2(700.0, 373.0)) is none
+  expect click_on(laptop, bolt, "", vec2(283.0, 373.0)) == "STA"
+  expect click_on(laptop, bolt, "STA", vec2(283.0, 373.0)) == "STR"
+  expect click_on(laptop, bolt, "", vec2(700.0, 373.0)) is none
 }
 
 test "the third branch of a badge gets its turn" {
   bolt = Bolt.of(["STOW", "BEST", "TREE"])
-  expect letters_at(laptop, bolt, [], "B", vec2(400.0, 216.0)) == "T"
+  expect click_on(laptop, bolt, "B", vec2(400.0, 216.0)) == "T"
 }
 
 test "clicks on any badge go through all of its branches, once each" (picks: [u16; 8]) {
@@ -25,7 +30,7 @@ test "clicks on any badge go through all of its branches, once each" (picks: [u1
   for spot, branches in bolt.segments.keys().group_by(segment => spot_after(segment)) {
     var typed = "", picked = List<Text>()
     for _ in branches {
-      typed = letters_at(laptop, bolt, [], typed, laptop.point(spot)) else ""
+      typed = click_on(laptop, bolt, typed, laptop.point(spot)) else ""
       picked.push(typed)
     }
 
@@ -49,4 +54,35 @@ test "no letter is offered on a balloon, beyond one or in front of one" {
   phone = Layout { width: 390.0, height: 370.0 }
   offered = feelers(phone, Bolt(), balloons, "").map(it => it.letters)
   expect offered.has("L") and not offered.has("P")
+}
+
+// In its first row, S·B·E reaches from x = 158 to 197, and the next column to the left is at 160.
+const tall_phone = Layout { width: 390.0, height: 392.0 }
+
+test "of two badges that overlap, the one that was drawn later takes the click" {
+  bolt = Bolt.of(["STORM", "BANG", "EIGHT", "DRESS"])
+  click = vec2(165.0, 106.0)
+  expect letters_at(tall_phone, bolt, [], ["S", "B", "E", "D"], "", click) == "D"
+  expect letters_at(tall_phone, bolt, [], ["D", "S", "B", "E"], "", click) == "S"
+}
+
+test "a next letter that's partly behind a badge takes a click on the part that shows" {
+  bolt = Bolt.of(["STORM", "BANG", "EIGHT"])
+  expect click_on(tall_phone, bolt, "", vec2(155.0, 106.0)) == "A"
+  expect click_on(tall_phone, bolt, "", vec2(160.0, 106.0)) == "S"
+}
+
+test "of two next letters that overlap, the lower is on top" {
+  // A is at y = 216 and C at 233, and each has a radius of 9.5.
+  expect click_on(laptop, Bolt(), "", vec2(360.0, 223.0)) == "A"
+  expect click_on(laptop, Bolt(), "", vec2(360.0, 224.0)) == "C"
+}
+
+test "the mark on a balloon takes a click, but not one on a badge that shows through its ring" {
+  (bolt, balloons) = (Bolt.of(["STORM", "BANG", "EIGHT"]), [Spot { column: -2, row: 1 }])
+  picks = [163.0, 167.0, 172.0, 175.0].map(x => {
+    letters_at(tall_phone, bolt, balloons, ["S", "B", "E", "C"], "CHEAP", vec2(x, 106.0)) else ""
+  })
+
+  expect picks == ["C", "S", "C", "S"]
 }
