@@ -1,5 +1,5 @@
 import test_tabs { BoundingBox, BrowserTab, css, open_blank_tab, wait }
-import ./player { open_game, open_phone, play_words, words_played }
+import ./player { charge, open_game, open_phone, play_words, words_played }
 import ./rules/path { Spot }
 import ./sky/layout { Layout }
 
@@ -76,6 +76,40 @@ test "on a phone, a double click on the last stray spares the word that takes it
   play_words(tab, "stead snag star")
   tab.double_click("Remove STAR")
   expect words_played(tab) == ["STEAD", "SNAG"]
+}
+
+// One notch of a plain wheel, in pixels.
+const notch = 120.0
+
+// Whether its middle is inside the box that scrolls it.
+fn is_in_sight(item: BoundingBox, box: BoundingBox) -> Bool {
+  (x, y) = (item.x + item.width / 2.0, item.y + item.height / 2.0)
+  box.x <= x <= box.x + box.width and box.y <= y <= box.y + box.height
+}
+
+// A plain click would scroll to its target by itself, which a mouse can't.
+fn wheel_and_click(tab: BrowserTab, list: Str, target: Str) {
+  for _ in 0..20 {
+    if is_in_sight(tab.bounding_box(target), tab.bounding_box(list)) { return tab.click(target) }
+    tab.scroll_by(list, 0.0, notch)
+  }
+
+  panic("the wheel never brought {target} into sight")
+}
+
+test "in a short window, the words fill the space, and the wheel reaches the last word and stray" {
+  set_time_limit(120s)
+  tab = open_game()
+  tab.resize(1280, 540)
+  play_words(tab, "stay stab stag step stem")
+  tab.type("Your word", "st")
+  list = tab.bounding_box(css(".words"))
+  shown = tab.bounding_boxes(css(".words button")).filter(word => is_in_sight(word, list))
+  expect shown.size >= 25 and list.y + list.height + 8.0 > tab.bounding_box(css(".message")).y
+  wheel_and_click(tab, css(".words"), "Try STYLUS")
+  expect tab.value("Your word") == "STYLUS" and charge(tab).starts_with("10 charge left")
+  wheel_and_click(tab, css(".strays"), "Remove STEM")
+  expect charge(tab).starts_with("11 charge left") and not words_played(tab).has("STEM")
 }
 
 test "clicking and typing at random breaks nothing" {
