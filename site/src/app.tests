@@ -112,6 +112,37 @@ test "in a short window, the words fill the space, and the wheel reaches the las
   expect charge(tab).starts_with("11 charge left") and not words_played(tab).has("STEM")
 }
 
+// How many of the items never come into sight, as the wheel is turned until they stop moving.
+fn missed_by_wheel(tab: BrowserTab, list: Str, items: Str) -> Int {
+  var seen = Set<Int>(), before = List<BoundingBox>()
+  loop {
+    (box, places) = (tab.bounding_box(list), tab.bounding_boxes(items))
+    if places == before { return places.size - seen.size }
+    for i, place in places {
+      if is_in_sight(place, box) { seen.add(i) }
+    }
+
+    before = places
+    tab.scroll_by(list, 0.0, notch)
+  }
+}
+
+test "at any size, a plain wheel brings every listed word and every Remove button into sight" {
+  set_time_limit(240s)
+  width = each(1280, 736, 390)
+  tab = open_game()
+  play_words(tab, "stay stab stag step stem stew star")
+  for height in [390, 420, 543, 544, 620, 800] {
+    tab.resize(width, height)
+    tab.reload()
+    tab.type("Your word", "sta")
+    strays = if width >= 736 and height >= 544 { css(".rods") } else { css(".strays") }
+    expect tab.count(css(".words button")) > 20 and tab.count(css(".stray .remove")) == 7
+    expect (height, missed_by_wheel(tab, css(".words"), css(".words button"))) == (height, 0)
+    expect (height, missed_by_wheel(tab, strays, css(".stray .remove"))) == (height, 0)
+  }
+}
+
 test "clicking and typing at random breaks nothing" {
   set_time_limit(240s)
   open_game().run_random_steps(40)
