@@ -34,6 +34,8 @@ each season's. If your device asks for less motion, nothing flashes, and the bal
 
 On a phone, at 390 by 800 or 800 by 390, the sky, the keys and each rod's aim or Remove button show
 without scrolling. Words that no rod needs get one more row, which scrolls sideways if there are many.
+In a window that's short but wide, the word list takes whatever height is left. At any size, a mouse's
+plain wheel reaches every listed word and every Remove button, and moves a row sideways.
 
 ## Swaps
 
@@ -174,8 +176,9 @@ These are **only tested**:
 - That the list under the rods has just the words that begin with what's typed.
 - All that the page shows and does: the bends on the keys, the meter, the costs and refunds that it
   prints, the messages, the aims, that the right rods glow, where the bolt and the balloons are drawn,
-  which keys and words are marked, each season's stars, the flash, saving, two tabs at once and a
-  phone's layout. Labels for screen readers are read back, but no real screen reader has been tried.
+  which keys and words are marked, each season's stars, the flash, saving, two tabs at once, a
+  phone's layout and the wheel. Labels for screen readers are read back, but no real screen reader has
+  been tried.
 
 The scenery has mostly been checked by eye. A fake speaker tests that Mute stops every sound, and
 that each thunder stops the last. The real output was measured by hand, but nobody has heard it.

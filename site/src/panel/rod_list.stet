@@ -5,6 +5,7 @@ import ../rules/path { with_arrow }
 import ../rules/rods { Rod, stray_words }
 import ./keyboard { focus_field }
 import ./victory
+import ./wheel { roll_list }
 
 pub view RodList() {
   live strays = stray_words(play.game)
@@ -19,7 +20,7 @@ pub view RodList() {
       }
     </ul>
     if not @strays.is_empty() {
-      <ul class="strays" aria-label="Stray words">
+      <ul class="strays" aria-label="Stray words" on.wheel={roll_list(event)}>
         for word in @strays {
           <li class="stray"><span class="tower">"Stray"</span><PlayedWord word={word}/></li>
         }

@@ -21,7 +21,8 @@ button:hover { background: var(--edge) }
 .blocked { color: var(--faint); text-decoration: line-through 1px var(--alarm) }
 span { color: var(--faint); font-weight: 400 }
 
-@media (width < 46rem), (height < 34rem) {
+/* Where there's only room for one row, it scrolls sideways. */
+@media (width < 46rem), (height < 26rem) {
   .word-list { flex: none; height: 2.25rem; min-height: 0; padding: 0; border: 0 }
   p { font-size: 0.75rem; line-height: 1.4; text-align: center }
   .words { display: flex; gap: 0.3rem; scrollbar-width: none }

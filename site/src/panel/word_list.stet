@@ -3,6 +3,7 @@ import ../play
 import ../rules/balloons { is_blocked }
 import ../rules/words
 import ./keyboard { focus_field }
+import ./wheel { roll_list }
 
 // One letter begins hundreds of words, which are too many to read.
 const fewest_letters = 2
@@ -22,7 +23,7 @@ pub view WordList() {
         "Type another letter for a list."
       </p>
     } else {
-      <div class="words" key={play.typed}>
+      <div class="words" key={play.typed} on.wheel={roll_list(event)}>
         for word in @found {
           hits_balloon = is_blocked(word, play.balloons)
           <button
