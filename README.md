@@ -110,6 +110,10 @@ letter alone can win more than 20 of them.
 - A missing bracket makes the whole save unreadable.
 - A browser's crash can lose the last minute of saves. By Stet's guide, this storage can also lose
   one of two moves that tabs make within milliseconds.
+- A phone on its side may need scrolling if it's smaller than 800 by 390.
+- Forced colors aren't supported.
+- The site must be served from the top of its address.
+- A double click on "Next storm" may pass a storm that's won.
 
 ## The rules that it keeps
 
