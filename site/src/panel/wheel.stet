@@ -1,8 +1,8 @@
 // Lets a plain wheel reach all of a list that scrolls.
 import browser
 
-// A browser won't turn the wheel sideways for a row, and lets one notch jump clean over a short list.
-// So this does the scrolling in those cases, by at most half of what shows.
+// A browser won't turn the wheel sideways for a row, and lets one notch jump clean over a short
+// list. So this does the scrolling in those cases, by at most half of what shows.
 pub fn roll_list(event: PointerEvent) {
   if event.ctrl or event.dy.abs() <= event.dx.abs() { return }
   list = browser.event_of(event.handle)?.current_target?.as<HTMLElement>() else return

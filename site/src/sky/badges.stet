@@ -10,7 +10,9 @@ pub data Badge { spot: Spot, segments: List<Text> }
 
 // They're in order from back to front.
 pub fn badges_of(segments: [Text]) -> List<Badge> {
-  segments.group_by(segment => spot_after(segment)).map((spot, group) => Badge { spot, segments: group })
+  segments
+    .group_by(segment => spot_after(segment))
+    .map((spot, group) => Badge { spot, segments: group })
 }
 
 pub fn Badge.text(self) -> Text {
