@@ -1,4 +1,4 @@
-import test_tabs { BoundingBox, BrowserTab, css, open_blank_tab, wait }
+import test_tabs { BoundingBox, BrowserTab, css, wait }
 import ./player { charge, open_game, open_phone, play_words, words_played }
 import ./rules/path { Spot }
 import ./sky/layout { Layout }
@@ -7,10 +7,7 @@ with test_tabs
 
 test "on a phone, the sky and the keys show together, and a word can be tapped in" {
   set_time_limit(120s)
-  tab = open_blank_tab()
-  tab.add_touch_screen()
-  tab.resize(360, 660)
-  tab.visit("/")
+  tab = open_phone(360, 660)
   for key in ["S, 1 left", "T, 1 left", "O, 2 right", "W, 4 left", "Enter"] {
     tab.tap(key)
     expect not tab.overflows_horizontally(css("html"))

@@ -3,6 +3,7 @@ import test_tabs { BrowserTab, css, role, wait }
 import ./player { charge, message, open_game, play_words, press_keys, words_by_place, words_played }
 import ./rules/progress { Attempt, Progress }
 import ./rules/published
+import ./saves { open_save }
 
 with test_tabs
 
@@ -68,10 +69,7 @@ test "an address that names no storm opens the first" {
 
 test "saved words that break the rules are left out" {
   set_time_limit(120s)
-  tab = open_game()
-  words = `["STORM","STORM","é","BREEZE","CLOUDY","RAIN"]`
-  tab.store(:local, "progress", `{"attempts":[[1,{"words":` + words + `}]]}`)
-  tab.reload()
+  tab = open_save(`{"attempts":[[1,{"words":["STORM","STORM","é","BREEZE","CLOUDY","RAIN"]}]]}`)
   expect words_played(tab) == ["STORM", "BREEZE", "CLOUDY"]
 }
 
@@ -105,11 +103,9 @@ test "a player is warned when only blocked words could finish" {
 
 test "a saved word that's blocked is left out, and isn't damage" {
   set_time_limit(120s)
-  tab = open_game()
   save = `{"latest":101,"attempts":[[101,{"words":["STEAD","STORM","SNAG"],"stars":0,"hints":0}],`
     + `[1,{"words":["STORM"],"stars":3,"hints":2}]]}`
-  tab.store(:local, "progress", save)
-  tab.reload()
+  tab = open_save(save)
   expect tab.is_visible("Storm 101") and words_played(tab) == ["STEAD", "SNAG"]
   expect charge(tab) == "11 charge left 8 of 19 spent" and tab.texts(role(:alert)).join("") == ""
   tab.click("Storm 101")
@@ -292,10 +288,8 @@ test "a player who's stuck is told so, and hints lead out of it to a win" {
 
 test "a hint is still given when its count can go no higher" {
   set_time_limit(120s)
-  tab = open_game()
   save = `{"latest":1,"attempts":[[1,{"words":["STORM"],"stars":3,"hints":72057594037927936}]]}`
-  tab.store(:local, "progress", save)
-  tab.reload()
+  tab = open_save(save)
   tab.click("Hint")
   expect tab.value("Your word") == "STA" and tab.stored(:local, "progress") == save
   play_words(tab, "stare stow stork sticky")

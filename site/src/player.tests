@@ -7,7 +7,7 @@ pub fn open_game(address: Str = "/") -> BrowserTab {
   tab
 }
 
-pub fn open_phone(width: Int, height: Int, address: Str) -> BrowserTab {
+pub fn open_phone(width: Int, height: Int, address: Str = "/") -> BrowserTab {
   tab = open_blank_tab()
   tab.add_touch_screen()
   tab.resize(width, height)

@@ -3,6 +3,7 @@ import random
 import test_tabs { BrowserTab, css, role, wait }
 import ./player { charge, message, open_game, open_phone, play_words, words_played }
 import ./rules/progress { Attempt, Progress }
+import ./saves { open_save, save_of }
 
 with test_tabs
 
@@ -16,13 +17,6 @@ const four_stars = `{"latest":1,"attempts":[`
   + `[3,{"words":["BRACE"],"stars":0,"hints":2}]]}`
 
 const cut_short = `{"latest":2,"attem`
-
-fn open_save(text: Str, address: Str = "/") -> BrowserTab {
-  tab = open_game()
-  tab.store(:local, "progress", text)
-  tab.visit(address)
-  tab
-}
 
 // What a screen reader is told without asking.
 fn alert(tab: BrowserTab) -> Text { tab.texts(role(:alert)).join("") }
@@ -119,8 +113,6 @@ test "a first visit and a sound save get no warning" {
   tab.reload()
   expect alert(tab) == "" and tab.stored_keys(:local) == ["progress"]
 }
-
-fn save_of(entries: [Text]) -> Text { `{"latest":1,"attempts":[` + entries.join(",") + "]}" }
 
 fn progress_in(tab: BrowserTab) -> Progress {
   json.decode<Progress>(tab.stored(:local, "progress") else panic("nothing is saved"))

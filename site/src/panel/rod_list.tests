@@ -1,7 +1,8 @@
-import test_tabs { BrowserTab, css }
+import test_tabs { css }
 import ../player {
   charge, message, open_game, play_words, press_keys, words_by_place, words_played,
 }
+import ../saves { open_save, save_of }
 
 with test_tabs
 
@@ -109,17 +110,11 @@ test "the meter shows what a swap takes beyond its refund, and is short only if 
   expect tab.count(css(".cells .full")) == 3 and tab.count(css(".wanted, .meter.short")) == 0
 }
 
-// Only a save from before there were swaps can have two words that end on one rod.
-fn open_old_save(words: Str) -> BrowserTab {
-  tab = open_game()
-  tab.store(:local, "progress", `{"latest":1,"attempts":[[1,{"words":` + words + `}]]}`)
-  tab.reload()
-  tab
-}
-
+// Only a save from before there were swaps can have two words that end on one rod, as STARE and
+// START do here and below.
 test "a double click removes one word, though another takes its place" {
   set_time_limit(120s)
-  tab = open_old_save(`["STARE","START","STAR"]`)
+  tab = open_save(save_of([`[1,{"words":["STARE","START","STAR"]}]`]))
   expect tab.texts(css(".stray .remove")) == ["+1", "+0"]
   tab.double_click("Remove STARE")
   expect words_played(tab) == ["START", "STAR"]
@@ -136,7 +131,7 @@ test "a played word can be retyped, to fork from it" {
 
 test "a rod keeps its earliest word through a reload" {
   set_time_limit(120s)
-  tab = open_old_save(`["START","STARE"]`)
+  tab = open_save(save_of([`[1,{"words":["START","STARE"]}]`]))
   tab.reload()
   expect tab.texts(css(".struck .tiles")) == ["S T A R T"]
   expect tab.texts(css(".stray .tiles")) == ["S T A R E"]
@@ -144,7 +139,7 @@ test "a rod keeps its earliest word through a reload" {
 
 test "a swap takes the rod ahead of an old save's stray, also after a reload" {
   set_time_limit(120s)
-  tab = open_old_save(`["START","STARE"]`)
+  tab = open_save(save_of([`[1,{"words":["START","STARE"]}]`]))
   play_words(tab, "dress")
   expect message(tab).starts_with("Swapped START for DRESS: 1 back, 5 paid.")
   tab.reload()

@@ -1,5 +1,5 @@
-import test_tabs { BrowserTab, css, open_blank_tab, wait }
-import ../player { open_game, play_words, press_keys, words_played }
+import test_tabs { BrowserTab, css, wait }
+import ../player { open_game, open_phone, play_words, press_keys, words_played }
 
 with test_tabs
 
@@ -97,11 +97,7 @@ test "on a phone, a second tap on Enter doesn't undo the win" {
 test "in any window, a win puts nothing that can be pressed where a key was" {
   set_time_limit(240s)
   (width, height) = each((320, 568), (390, 750), (730, 1000), (844, 390), (1280, 800))
-  tab = open_blank_tab()
-  tab.add_touch_screen()
-  tab.resize(width, height)
-  tab.visit("/")
-  tab.set_frame_rate(4)
+  tab = open_phone(width, height)
   play_words(tab, "stare stow storm stork")
   keys = tab.bounding_box(css(".typing"))
   play_words(tab, "sticky")

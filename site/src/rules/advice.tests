@@ -1,9 +1,6 @@
-import ./game { among_balloons }
-import ./season { storm_numbered }
+import ./game { among_balloons, first_storm }
 
-fn said(played: [Text], typed: Str) -> Text {
-  on_typing(Game.after(storm_numbered(1), played), typed).text
-}
+fn said(played: [Text], typed: Str) -> Text { on_typing(first_storm(played), typed).text }
 
 expect said([], "ST") == "ST can lead to any of the five rods."
 expect said([], "STO") == "STO can lead to the Windmill, Steeple or Castle."

@@ -78,7 +78,7 @@ test "replaying leaves out a blocked word, and no other" {
   expect game.bolt.words == ["STEAD", "SNAG"] and game.charge_left() == 11
 }
 
-fn first_storm(played: [Text]) -> Game { Game.after(storm_numbered(1), played) }
+pub fn first_storm(played: [Text]) -> Game { Game.after(storm_numbered(1), played) }
 
 test "a swap refunds the old word's own letters, even those that the new word pays for again" {
   expect first_storm(["STORM", "FLEA"]).swap_for("STOW")

@@ -1,7 +1,5 @@
-import ./game { among_balloons }
+import ./game { among_balloons, first_storm }
 import ./season { StormNumber, storm_count, storm_numbered }
-
-fn first_storm(played: [Text]) -> Game { Game.after(storm_numbered(1), played) }
 
 const all_but_mast: List<Text> = ["STARE", "STOW", "STORM", "STORK"]
 

@@ -1,14 +1,15 @@
+import ./game { first_storm }
 import ./season { StormNumber, storm_numbered }
 
 test "each tower shows the first word that ends on its rod" {
-  game = Game.after(storm_numbered(1), ["STORK", "STAR", "STARE", "START"])
+  game = first_storm(["STORK", "STAR", "STARE", "START"])
   expect rods_of(game).map(rod => "{rod.tower.title} {rod.word else "-"}")
     == ["Lighthouse STARE", "Windmill -", "Steeple -", "Castle STORK", "Mast -"]
   expect stray_words(game) == ["STAR", "START"]
 }
 
 test "with no charge left, a rod glows only for a word that's paid for already" {
-  game = Game.after(storm_numbered(1), ["STORMY", "BREEZE", "CLOUDY", "STOW"])
+  game = first_storm(["STORMY", "BREEZE", "CLOUDY", "STOW"])
   expect game.charge_left() == 0
   expect rods_open_to(game, "").map(rod => rod.tower) == [:steeple]
 }

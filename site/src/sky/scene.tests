@@ -1,12 +1,15 @@
-// The canvas is 880 by 800 here, so a spot is at x = 440 + 40 * column and y = 136 + 80 * row.
 import test_tabs { BrowserTab, css, wait }
 import ../player { click_sky, open_game, play_words, press_keys, words_played }
 
 with test_tabs
 
+// The canvas is 880 by 800 here. This doesn't ask Layout, so that a slip in that would show.
+fn pixel_at(column: Int, row: Int) -> (F64, F64) { (F64(440 + 40 * column), F64(136 + 80 * row)) }
+
 // Which badge is drawn at a spot, going by its color just above the letter.
 fn badge_at(tab: BrowserTab, column: Int, row: Int) -> Text {
-  badge_under(tab, F64(440 + 40 * column), F64(136 + 80 * row - 9))
+  (x, y) = pixel_at(column, row)
+  badge_under(tab, x, y - 9.0)
 }
 
 fn badge_under(tab: BrowserTab, x: F64, y: F64) -> Text {
@@ -173,7 +176,7 @@ test "a segment brightens when it's paid for, and again when it's shared" {
 
 // Whether a balloon's white dot is on this spot, with its red envelope above.
 fn has_balloon(tab: BrowserTab, column: Int, row: Int) -> Bool {
-  (x, y) = (F64(440 + 40 * column), F64(136 + 80 * row))
+  (x, y) = pixel_at(column, row)
   envelope = tab.color_at(css("canvas"), x, y - 12.0)
   tab.color_at(css("canvas"), x, y).g == 255 and envelope.r > envelope.g + 80
 }
@@ -195,7 +198,7 @@ test "each balloon hangs on its own spot, and a screen reader is told where" {
 
 // Whether there's a white ring round this spot, on both sides.
 fn is_ringed(tab: BrowserTab, column: Int, row: Int) -> Bool {
-  (x, y) = (F64(440 + 40 * column), F64(136 + 80 * row))
+  (x, y) = pixel_at(column, row)
   [-29.0, 28.0].all(side => tab.color_at(css("canvas"), x + side, y).g > 240)
 }
 
