@@ -1,38 +1,10 @@
-import json
-import test_tabs { BrowserTab, css, role, wait }
-import ./player { charge, message, open_game, play_words, press_keys, words_by_place, words_played }
-import ./rules/progress { Attempt, Progress }
+// The moves that a player makes in one tab. Saving them is tested in saving.tests.
+import test_tabs { css, wait }
+import ./player { charge, message, open_game, play_words, words_by_place, words_played }
 import ./rules/published
 import ./saves { open_save }
 
 with test_tabs
-
-test "each storm keeps its own words, through a reload and a later visit" {
-  set_time_limit(120s)
-  tab = open_game()
-  play_words(tab, "storm")
-  press_keys(tab, "st")
-  tab.click("Storm 1")
-  tab.click("Storm 2, 0 stars")
-  expect charge(tab) == "20 charge left 0 of 20 spent" and tab.value("Your word") == ""
-  play_words(tab, "wheat")
-  tab.reload()
-  expect words_played(tab) == ["WHEAT"] and tab.address() == "/?storm=2"
-  tab.visit("/")
-  expect tab.is_visible("Storm 2")
-  tab.visit("/?storm=1")
-  expect words_played(tab) == ["STORM"]
-}
-
-test "a word, a removal and a hint are each saved under the storm that's showing" {
-  set_time_limit(120s)
-  tab = open_game("/?storm=2")
-  play_words(tab, "wheat whey")
-  tab.click("Remove WHEAT")
-  tab.click("Hint")
-  expect tab.stored(:local, "progress")
-    == `{"latest":2,"attempts":[[2,{"words":["WHEY"],"stars":0,"hints":1}]]}`
-}
 
 test "a win can be shared, leads on to the next storm, and keeps its stars" {
   set_time_limit(120s)
@@ -67,12 +39,6 @@ test "an address that names no storm opens the first" {
   expect open_game("/?storm={each("0", "151", "thunder")}").is_visible("Storm 1")
 }
 
-test "saved words that break the rules are left out" {
-  set_time_limit(120s)
-  tab = open_save(`{"attempts":[[1,{"words":["STORM","STORM","é","BREEZE","CLOUDY","RAIN"]}]]}`)
-  expect words_played(tab) == ["STORM", "BREEZE", "CLOUDY"]
-}
-
 test "storm 101 explains its balloons, and refuses a word that hits one" {
   set_time_limit(120s)
   tab = open_game("/?storm=101")
@@ -99,20 +65,6 @@ test "a player is warned when only blocked words could finish" {
   tab.visit("/?storm=1")
   play_words(tab, "stare sticky light")
   expect message(tab) == "Added LIGHT for 5 charge. Fork from the bolt to reach another rod."
-}
-
-test "a saved word that's blocked is left out, and isn't damage" {
-  set_time_limit(120s)
-  save = `{"latest":101,"attempts":[[101,{"words":["STEAD","STORM","SNAG"],"stars":0,"hints":0}],`
-    + `[1,{"words":["STORM"],"stars":3,"hints":2}]]}`
-  tab = open_save(save)
-  expect tab.is_visible("Storm 101") and words_played(tab) == ["STEAD", "SNAG"]
-  expect charge(tab) == "11 charge left 8 of 19 spent" and tab.texts(role(:alert)).join("") == ""
-  tab.click("Storm 101")
-  tab.click("Storm 1, 3 stars")
-  expect words_played(tab) == ["STORM"]
-  play_words(tab, "stare stow stork sticky")
-  expect tab.has_text(css(".victory"), "You spent 14 charge and 2 hints,")
 }
 
 test "Enter swaps a rod's word, which lasts through a reload and can lead to three stars" {
@@ -196,82 +148,6 @@ test "a blocked word or a repeat swaps nothing, and a swap spares a word that ru
   expect charge(tab) == "2 charge left 17 of 19 spent"
 }
 
-test "two tabs grow the same bolt, and draw on the same charge" {
-  set_time_limit(120s)
-  (first, second) = (open_game(), open_game())
-  second.type("Your word", "rain")
-  play_words(first, "storm breeze cloudy")
-  second.press("enter")
-  play_words(second, "stork")
-  expect words_played(first) == ["STORM", "STORK", "BREEZE", "CLOUDY"]
-  expect charge(second) == "1 charge left 18 of 19 spent"
-}
-
-// Saves the first storm's words as another tab would, while this one is frozen and doesn't hear.
-fn save_unheard(tab: BrowserTab, words: [Text]) {
-  var elsewhere = Progress {}
-  elsewhere.attempts[1] = Attempt { words }
-  tab.store(:local, "progress", json.encode(elsewhere), is_heard: false)
-}
-
-test "a tab that missed another's words doesn't erase them with its own" {
-  set_time_limit(120s)
-  tab = open_game()
-  save_unheard(tab, ["STORM", "STORK"])
-  play_words(tab, "stow")
-  tab.reload()
-  expect words_played(tab) == ["STOW", "STORM", "STORK"]
-}
-
-test "a tab that missed another's words quotes, refuses and removes by what's saved" {
-  set_time_limit(120s)
-  tab = open_game()
-  save_unheard(tab, ["STORM"])
-  play_words(tab, "stow")
-  expect message(tab).starts_with("Added STOW for 1 charge.")
-  save_unheard(tab, ["STORM", "STOW", "STORK"])
-  tab.click("Remove STORM")
-  expect message(tab).starts_with("Removed STORM, and got 1 charge back.")
-  expect words_played(tab) == ["STOW", "STORK"]
-  save_unheard(tab, ["STORM", "BREEZE", "CLOUDY"])
-  play_words(tab, "rain")
-  expect message(tab) == "RAIN needs 4 charge, and you have 2."
-}
-
-test "a tab that missed another's word shows it before swapping it out" {
-  set_time_limit(120s)
-  tab = open_game()
-  play_words(tab, each("storm", "storm bang"))
-  save_unheard(tab, ["STORM", "FLEA"])
-  save = tab.stored(:local, "progress")
-  play_words(tab, "stow")
-  expect message(tab) == "STOW replaces FLEA on the Windmill: 4 back, 1 to pay. Press Enter."
-  expect tab.count(css(".key.ready")) == 1 and tab.stored(:local, "progress") == save
-  tab.press("enter")
-  expect words_by_place(tab) == ["Windmill STOW", "Steeple STORM"]
-}
-
-test "a tab that missed another's moves swaps, or just adds, by what's saved" {
-  set_time_limit(120s)
-  tab = open_game()
-  play_words(tab, "flea")
-  save_unheard(tab, ["FLEA", "STORM"])
-  play_words(tab, "stow")
-  expect message(tab).starts_with("Swapped FLEA for STOW: 4 back, 1 paid.")
-  save_unheard(tab, ["STORM"])
-  play_words(tab, "bang")
-  expect message(tab).starts_with("Added BANG for 4 charge.")
-  expect words_by_place(tab) == ["Windmill BANG", "Steeple STORM"]
-}
-
-test "the game goes on when nothing can be saved" {
-  set_time_limit(120s)
-  tab = open_game()
-  tab.set_storage_full(true)
-  play_words(tab, "storm stork")
-  expect words_played(tab) == ["STORM", "STORK"]
-}
-
 test "a player who's stuck is told so, and hints lead out of it to a win" {
   set_time_limit(120s)
   tab = open_game()
@@ -294,14 +170,4 @@ test "a hint is still given when its count can go no higher" {
   expect tab.value("Your word") == "STA" and tab.stored(:local, "progress") == save
   play_words(tab, "stare stow stork sticky")
   expect tab.has_text(css(".victory"), "You spent 14 charge and 72,057,594,037,927,936 hints,")
-}
-
-test "muting is remembered, and Enter still adds a word that's typed afterward" {
-  set_time_limit(120s)
-  tab = open_game()
-  tab.click("Mute")
-  press_keys(tab, "stow")
-  tab.press("enter")
-  tab.reload()
-  expect tab.attribute("Mute", "aria-pressed") == "true" and words_played(tab) == ["STOW"]
 }

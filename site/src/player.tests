@@ -1,5 +1,5 @@
 // What the page tests do and read, in a player's terms.
-import test_tabs { BrowserTab, css, open_blank_tab, open_tab }
+import test_tabs { BrowserTab, css, open_blank_tab, open_tab, role }
 
 pub fn open_game(address: Str = "/") -> BrowserTab {
   tab = open_tab(address)
@@ -28,6 +28,9 @@ pub fn play_words(tab: BrowserTab, words: Str) {
 }
 
 pub fn message(tab: BrowserTab) -> Text { tab.texts(css(".message")).join("") }
+
+// What a screen reader is told without asking.
+pub fn alert(tab: BrowserTab) -> Text { tab.texts(role(:alert)).join("") }
 
 pub fn charge(tab: BrowserTab) -> Text { tab.texts(css(".meter p")).join("") }
 
