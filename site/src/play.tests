@@ -6,6 +6,20 @@ import ./saves { open_save }
 
 with test_tabs
 
+test "an empty bolt suggests STORM in storm 1, and a beginning in the storms that teach nothing" {
+  set_time_limit(120s)
+  tab = open_game()
+  opening = "Try typing STORM, and watch each letter bend the bolt."
+  expect message(tab) == opening
+  play_words(tab, "stow")
+  tab.click("Remove STOW")
+  expect message(tab) == "Removed STOW, and got 4 charge back. {opening}"
+  for number in [2, 102] {
+    tab.visit("/?storm={number}")
+    expect message(tab) == "Look for a beginning that keeps many rods glowing."
+  }
+}
+
 test "a win can be shared, leads on to the next storm, and keeps its stars" {
   set_time_limit(120s)
   tab = open_game()

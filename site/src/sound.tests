@@ -1,5 +1,5 @@
 import test_tabs { wait }
-import ./player { open_game, play_words }
+import ./player { open_game, play_words, press_keys }
 
 with test_tabs, Speaker = FakeSpeaker {}
 
@@ -9,6 +9,22 @@ type FakeSpeaker { sounding: List<Sound> = [] }
 FakeSpeaker is Speaker {
   fn play(edit self, sound: Sound) { @sounding.push(sound) }
   fn silence(edit self) { @sounding.clear() }
+}
+
+test "each letter makes a note and a word crackles, but a refusal and a removal are silent" {
+  set_time_limit(120s)
+  tab = open_game()
+  var heard: List<Sound> = [:letters("S"), :letters("ST"), :letters("STO")]
+  press_keys(tab, "sto")
+  expect Speaker.sounding == heard
+  tab.press("enter")
+  expect Speaker.sounding == heard
+  press_keys(tab, "w")
+  tab.press("enter")
+  heard.extend([:letters("STOW"), :crackle])
+  expect Speaker.sounding == heard
+  tab.click("Remove STOW")
+  expect Speaker.sounding == heard
 }
 
 test "Mute stops the thunder that's rolling" {

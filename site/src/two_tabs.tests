@@ -56,6 +56,19 @@ test "a tab that missed another's word shows it before swapping it out" {
   expect words_by_place(tab) == ["Windmill STOW", "Steeple STORM"]
 }
 
+test "a word that another tab swapped out unheard is offered as a swap, and then saved" {
+  set_time_limit(120s)
+  tab = open_game()
+  play_words(tab, "stow")
+  save_unheard(tab, ["FLEA"])
+  play_words(tab, "stow")
+  expect message(tab) == "STOW replaces FLEA on the Windmill: 4 back, 4 to pay. Press Enter."
+  tab.press("enter")
+  expect alert(tab) == ""
+  tab.reload()
+  expect words_played(tab) == ["STOW"]
+}
+
 test "a tab that missed another's moves swaps, or just adds, by what's saved" {
   set_time_limit(120s)
   tab = open_game()
@@ -104,6 +117,28 @@ test "once there's room, a tab saves its earlier moves too, and keeps another ta
   expect first.is_visible("Storm 1, 3 stars")
   first.click("Storm 2, 0 stars")
   expect words_played(first) == ["WHEAT"]
+}
+
+test "a change of storm that couldn't be saved outlasts another tab's, and moves no other tab" {
+  set_time_limit(120s)
+  first = open_game()
+  play_words(first, "storm")
+  first.set_storage_full(true)
+  first.click("Storm 1")
+  first.click("Storm 3, 0 stars")
+  expect alert(first) == not_saved
+  first.set_storage_full(false)
+  second = open_game("/?storm=2")
+  play_words(second, "wheat")
+  first.click("Hint")
+  expect alert(first) == ""
+  expect progress_in(first).attempts.map((number, attempt) => (number, attempt)) == [
+    (1, Attempt { words: ["STORM"] }),
+    (2, Attempt { words: ["WHEAT"] }),
+    (3, Attempt { hints: 1 }),
+  ]
+
+  expect second.is_visible("Storm 2") and open_game().is_visible("Storm 3")
 }
 
 test "if another tab has changed the same storm, play goes on from the saved words" {

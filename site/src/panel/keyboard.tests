@@ -1,5 +1,5 @@
 import test_tabs { css }
-import ../player { click_sky, message, open_game, play_words, press_keys }
+import ../player { charge, click_sky, message, open_game, play_words, press_keys }
 
 with test_tabs
 
@@ -49,6 +49,17 @@ test "a refused word stays in the field, with the reason" {
   expect message(tab) == "STRIKES isn't in the list, whose words have 4 to 6 letters."
   play_words(tab, "storm storm")
   expect message(tab) == "STORM is already in the bolt."
+}
+
+test "the field stops at ten letters, which are refused for no charge" {
+  set_time_limit(120s)
+  tab = open_game()
+  press_keys(tab, "thunderstorms")
+  expect tab.value("Your word") == "thundersto"
+  expect message(tab) == "No word in the list begins with THUNDERSTO."
+  tab.press("enter")
+  expect message(tab) == "THUNDERSTO isn't in the list, whose words have 4 to 6 letters."
+  expect charge(tab) == "19 charge left 0 of 19 spent"
 }
 
 test "only the letters of a paste are kept" {

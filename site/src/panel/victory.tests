@@ -1,5 +1,7 @@
 import test_tabs { BrowserTab, css, wait }
 import ../player { open_game, open_phone, play_words, press_keys, words_played }
+import ../rules/progress { Attempt }
+import ../saves { progress_in }
 
 with test_tabs
 
@@ -34,6 +36,23 @@ test "a costly win can be improved on, and keys pressed meanwhile are ignored" {
   press_keys(tab, "stow")
   tab.press("enter")
   expect tab.is_visible("A perfect bolt")
+}
+
+test "a result counts its hint, and earns a third star when a stray is removed" {
+  set_time_limit(120s)
+  tab = open_game()
+  tab.click("Hint")
+  play_words(tab, "story stare stow storm stork sticky")
+  expect tab.texts(css(".victory h2")) == ["A lean bolt"]
+  expect tab.has_text(css(".victory"), "You spent 15 charge and 1 hint.")
+  tab.click("Copy result")
+  copied = tab.copied() else ""
+  expect copied.lines().first() == "Forked Word Lightning, storm 1: ★★ for 15 charge and 1 hint"
+  expect tab.is_visible("Copied, with a link to this storm.")
+  tab.click("Remove STORY")
+  expect tab.texts(css(".victory h2")) == ["A perfect bolt"]
+  expect progress_in(tab).attempt(1)
+    == Attempt { words: ["STARE", "STOW", "STORM", "STORK", "STICKY"], stars: 3, hints: 1 }
 }
 
 test "the sky doesn't flash for someone who asks for less motion" {

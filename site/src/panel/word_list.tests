@@ -1,5 +1,5 @@
 import test_tabs { css }
-import ../player { open_game, press_keys, words_played }
+import ../player { charge, open_game, press_keys, words_played }
 
 test "the list narrows with each letter, and a click tries a word for free" with test_tabs {
   set_time_limit(120s)
@@ -12,6 +12,17 @@ test "the list narrows with each letter, and a click tries a word for free" with
   expect tab.value("Your word") == "STORK" and words_played(tab).is_empty()
   tab.press("enter")
   expect words_played(tab) == ["STORK"]
+}
+
+test "a double click tries one word, though another takes its place" with test_tabs {
+  set_time_limit(120s)
+  tab = open_game()
+  press_keys(tab, "bal")
+  expect tab.texts(css(".words button"))[2] == "BALL"
+  place = tab.bounding_box("Try BALL")
+  tab.double_click("Try BALL")
+  expect tab.texts(css(".words button"))[2] == "BALLET" and tab.bounding_box("Try BALLET") == place
+  expect tab.value("Your word") == "BALL" and charge(tab) == "19 charge left 0 of 19 spent"
 }
 
 test "blocked words are struck through, for screen readers too" with test_tabs {

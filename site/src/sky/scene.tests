@@ -108,6 +108,26 @@ test "a word can be forked from the bolt by clicking letters in the sky" {
   }
 }
 
+fn is_hand_at(tab: BrowserTab, x: F64, y: F64) -> Bool {
+  tab.point_at(css("canvas"), x, y)
+  tab.count(css(".sky.pointing")) == 1
+}
+
+test "the pointer is a hand over a letter until the storm is won, and then a click types nothing" {
+  set_time_limit(120s)
+  tab = open_game()
+  play_words(tab, "storm")
+  wait(1s)
+  expect is_hand_at(tab, 440.0, 376.0)
+  expect not is_hand_at(tab, 800.0, 300.0)
+  play_words(tab, "stare stow stork sticky")
+  wait(1s)
+  expect not is_hand_at(tab, 440.0, 376.0)
+  click_sky(tab, 440.0, 376.0)
+  tab.click("Remove STICKY")
+  expect tab.value("Your word") == ""
+}
+
 test "clicks on the first letter of a wide badge pick its branches in turn" {
   set_time_limit(120s)
   (width, words, x, y, picks) = each(
