@@ -38,7 +38,7 @@ view Warnings() {
     if play.damage is some(damage) {
       <p role="alert">
         match damage {
-          :partial(_) => "Some of your saved progress couldn't be read."
+          :partial => "Some of your saved progress couldn't be read."
           :total => "Your saved progress couldn't be read at all."
         }
       </p>

@@ -110,7 +110,7 @@ test "whichever part of whichever entry is damaged, just that entry is lost" {
 type Arrival = at_load | heard | unheard
 type Move = word | removal | hint | other_storm
 
-test "no move loses a sound entry, however the tab came by the damaged save" {
+test "no move loses an intact entry, however the tab came by the damaged save" {
   set_time_limit(240s)
   tab = open_game()
   for arrival in Arrival.all {

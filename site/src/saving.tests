@@ -43,7 +43,7 @@ test "muting is remembered, and Enter still adds a word that's typed afterward" 
   expect tab.attribute("Mute", "aria-pressed") == "true" and words_played(tab) == ["STOW"]
 }
 
-test "a first visit and a sound save get no warning" {
+test "a first visit and an intact save get no warning" {
   set_time_limit(120s)
   tab = open_game()
   expect alert(tab) == ""

@@ -1,10 +1,10 @@
-// What's left of a saved text that can't be read as a whole.
+// Reads a saved text, and finds what's left of one that's damaged.
 import json { Json }
 import ./progress { Attempt, Progress }
 import ./season { StormNumber, storm_count }
 import ./words
 
-pub type Damage = partial(rest: Progress) | total
+pub type Reading = intact(Progress) | salvaged(rest: Progress) | unreadable
 
 // Every entry is a storm's, and has only listed words.
 spec fn is_playable(progress: Progress) -> Bool {
@@ -18,8 +18,30 @@ fn read_strictly<T: Json + Owned>(text: Str) -> T? {
   json.decode_strict<T>(text) catch _ { none }
 }
 
-// It's none if the text is damaged.
-pub fn read_sound(text: Str) -> Progress? {
+pub fn read_save(text: Str) -> Reading {
+  claim match read_strictly<Progress>(text) {
+    some(saved) if is_playable(saved) => result == :intact(saved)
+    else => result is not :intact(_)
+  }
+
+  // What's left has no entry or word that the game would then pass over.
+  claim if result is :salvaged(rest) { is_playable(rest) }
+
+  if read_intact(text) is some(saved) { return :intact(saved) }
+
+  // A repeated name or deep nesting in one entry mustn't stop the others from being read.
+  options = json.Options { allow_duplicates: true, keep_deeper_raw: true }
+  save = json.parse_with(text, options) catch _ { return :unreadable }
+  if save.root().value() is not :object(_) { return :unreadable }
+
+  var entries = List<Text>()
+  for entry in save.at("attempts").as_list() else json.no_items { entries.push(entry.json()) }
+  latest = save.at("latest").decode<StormNumber>() catch _ { 1 }
+  :salvaged(Progress { latest, attempts: readable_attempts(entries) })
+}
+
+// It's none if any part of the text is damaged.
+pub fn read_intact(text: Str) -> Progress? {
   claim match read_strictly<Progress>(text) {
     some(saved) if is_playable(saved) => result == saved
     else => result is none
@@ -33,26 +55,6 @@ pub fn read_sound(text: Str) -> Progress? {
   }
 
   saved
-}
-
-// It's none if the text is sound.
-pub fn damage_in(text: Str) -> Damage? {
-  claim (result is none) == (read_strictly<Progress>(text) is some(saved) and is_playable(saved))
-
-  // What's left has no entry or word that the game would then pass over.
-  claim if result is some(:partial(rest)) { is_playable(rest) }
-
-  if read_sound(text) is not none { return none }
-
-  // A repeated name or deep nesting in one entry mustn't stop the others from being read.
-  options = json.Options { allow_duplicates: true, keep_deeper_raw: true }
-  save = json.parse_with(text, options) catch _ { return :total }
-  if save.root().value() is not :object(_) { return :total }
-
-  var entries = List<Text>()
-  for entry in save.at("attempts").as_list() else json.no_items { entries.push(entry.json()) }
-  latest = save.at("latest").decode<StormNumber>() catch _ { 1 }
-  :partial(Progress { latest, attempts: readable_attempts(entries) })
 }
 
 fn read_entry(entry: Str) -> (Int, Attempt)? {

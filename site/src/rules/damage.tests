@@ -1,12 +1,12 @@
 import sim
 
 fn rest_of(text: Str) -> Progress {
-  some(:partial(rest)) = damage_in(text) else panic("the damage should be partial")
+  :salvaged(rest) = read_save(text) else panic("the damage should be partial")
   rest
 }
 
-const sound_entry = `[1,{"words":["STORM"],"stars":3,"hints":72057594037927935}]`
-const sound_attempt = Attempt { words: ["STORM"], stars: 3, hints: 72_057_594_037_927_935 }
+const intact_entry = `[1,{"words":["STORM"],"stars":3,"hints":72057594037927935}]`
+const intact_attempt = Attempt { words: ["STORM"], stars: 3, hints: 72_057_594_037_927_935 }
 
 const bad_entries: List<Text> = [
   "7",
@@ -43,7 +43,7 @@ fn playable(drawn: Progress) -> Progress {
   saved
 }
 
-test "bad entries, wherever they're put, cost no sound one" (drawn: Progress, places: [u8; 3]) {
+test "bad entries, wherever they're put, cost no intact one" (drawn: Progress, places: [u8; 3]) {
   saved = playable(drawn)
   var entries = saved.attempts.map((number, attempt) => json.encode((number, attempt)))
   for place in places {
@@ -55,22 +55,22 @@ test "bad entries, wherever they're put, cost no sound one" (drawn: Progress, pl
 
 test "each kind of bad entry is left out" {
   rest = rest_of(
-    `{"latest":9,"attempts":[` + bad_entries[each(0..bad_entries.size)] + ",{sound_entry}]}"
+    `{"latest":9,"attempts":[` + bad_entries[each(0..bad_entries.size)] + ",{intact_entry}]}"
   )
-  expect rest.latest == 9 and rest.attempts.keys() == [1] and rest.attempt(1) == sound_attempt
+  expect rest.latest == 9 and rest.attempts.keys() == [1] and rest.attempt(1) == intact_attempt
 }
 
 test "a bad latest storm is the first, and costs no entry" {
   latest = each("0", "151", "2.5", "null", `"2"`, "[2]", "1e999")
-  rest = rest_of(`{"latest":` + latest + `,"attempts":[` + sound_entry + "]}")
-  expect rest.latest == 1 and rest.attempt(1) == sound_attempt
+  rest = rest_of(`{"latest":` + latest + `,"attempts":[` + intact_entry + "]}")
+  expect rest.latest == 1 and rest.attempt(1) == intact_attempt
 }
 
-test "what the page saves is sound, and is never guessed at if it's cut short" (drawn: Progress) {
+test "what the page saves is intact, and is never guessed at if it's cut short" (drawn: Progress) {
   saved = playable(drawn)
   text = json.encode(saved)
-  expect damage_in(text) is none and read_sound(text) == saved
-  expect damage_in(text.first_bytes(Sim.below(text.size))) == :total
+  expect read_save(text) == :intact(saved) and read_intact(text) == saved
+  expect read_save(text.first_bytes(Sim.below(text.size))) == :unreadable
 }
 
 const full_save = `{"latest":2,"attempts":[[1,{"words":["STOW","STORM"],"stars":3,"hints":0}],`
@@ -81,7 +81,7 @@ test "any slip of one character is damage, unless the game could have written th
     for slip in ["", "z", "V", "L", "0", "1", "9", ",", "]", "}", `"`] {
       for skipped in 0..=1 {
         text = "{full_save[..at]}{slip}{full_save[at + skipped..]}"
-        expect (damage_in(text) is none) == could_be_written(text)
+        expect (read_save(text) is :intact(_)) == could_be_written(text)
       }
     }
   }
@@ -95,17 +95,17 @@ fn could_be_written(text: Str) -> Bool {
 }
 
 test "of two entries for one storm, the first that can be read is kept" {
-  rest = rest_of(`{"attempts":[[1,{"stars":4}],` + sound_entry + `,[1,{"stars":1}]]}`)
-  expect rest.attempt(1) == sound_attempt
+  rest = rest_of(`{"attempts":[[1,{"stars":4}],` + intact_entry + `,[1,{"stars":1}]]}`)
+  expect rest.attempt(1) == intact_attempt
 }
 
 test "an unlisted word, or a name outside the entries, costs nothing else" {
   word = each("STOV", "stow", "STO", "")
-  entry = sound_entry.replace(`["STORM"]`, json.encode([word, "STORM", word]))
-  for text in [`{"attempts":[` + entry + "]}", `{"latezt":9,"attempts":[` + sound_entry + "]}"] {
-    expect rest_of(text).latest == 1 and rest_of(text).attempt(1) == sound_attempt
+  entry = intact_entry.replace(`["STORM"]`, json.encode([word, "STORM", word]))
+  for text in [`{"attempts":[` + entry + "]}", `{"latezt":9,"attempts":[` + intact_entry + "]}"] {
+    expect rest_of(text).latest == 1 and rest_of(text).attempt(1) == intact_attempt
   }
 }
 
 expect rest_of(`{"latest":9,"attempts":` + each("7", "null") + "}") == Progress { latest: 9 }
-expect damage_in(each("", "null", "7", "[{sound_entry}]")) == :total
+expect read_save(each("", "null", "7", "[{intact_entry}]")) == :unreadable
