@@ -1,26 +1,22 @@
 // The game that's being played, and all that the player can do to it.
 import router
-import storage
 import ./rules/advice { Advice }
 import ./rules/balloons { is_blocked, leader_of }
 import ./rules/game { Game }
 import ./rules/hint { next_hint }
 import ./rules/rods { rods_of, rods_open_to }
 import ./rules/season { Puzzle, StormNumber }
-import ./saving { saved_progress }
+import ./saving { browser_save }
 import ./sound { Sound, Speaker }
 
 // This is more than any word has, so that a longer word isn't quietly cut down to a listed one.
 const most_letters = 10
 
-live saved = saved_progress(on.outside_change: @reply = none)
-pub live progress = @saved.value
+live saved = browser_save(on.outside_change: @reply = none)
+pub live progress = @saved.progress
 pub live damage = @saved.damage
-
-live muting = storage.slot("muted", false, shows_notice: false)
-pub live is_muted = @muting.value
-
-pub live has_failed_to_save = @saved.has_failed or @muting.has_failed
+pub live has_failed_to_save = @saved.has_failed
+pub live is_muted = @saved.is_muted
 
 pub var number: StormNumber = number_in_address() else @progress.latest
 live puzzle = Puzzle(@number)
@@ -129,14 +125,7 @@ pub fn flash_again() {
   make_sound(:thunder)
 }
 
-pub fn toggle_mute() { @muting.set(not @is_muted) }
-
-// If Mute couldn't be saved, each move tries it again, so that the notice goes once there's room.
-task save_muting {
-  restart on @progress
-
-  if @muting.has_failed { @muting.set(@is_muted) }
-}
+pub fn toggle_mute() { @saved.toggle_mute() }
 
 // Another tab can mute this one too.
 task fall_silent {
