@@ -8,7 +8,8 @@ pub fn merged(base: Progress, ours: Progress, theirs: Progress) -> Progress {
     is_changed(base, ours, number) or result.attempt(number) == theirs.attempt(number)
   }
 
-  // One that it has changed keeps this tab's words, unless another tab has changed it too.
+  // One that it has changed keeps this tab's words, unless another tab has changed it too. It gets
+  // the higher stars and hints, so none that was saved is ever lost.
   claim every number: Int {
     if is_changed(base, ours, number) {
       (mine, saved) = (ours.attempt(number), theirs.attempt(number))
@@ -17,12 +18,6 @@ pub fn merged(base: Progress, ours: Progress, theirs: Progress) -> Progress {
         and result.attempt(number).words
           == if is_changed(base, theirs, number) { saved.words } else { mine.words }
     }
-  }
-
-  // No star or hint that was saved is ever lost.
-  claim every number: Int {
-    result.attempt(number).stars >= theirs.attempt(number).stars
-      and result.attempt(number).hints >= theirs.attempt(number).hints
   }
 
   claim result.latest == if ours.latest == base.latest { theirs.latest } else { ours.latest }

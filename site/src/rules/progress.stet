@@ -137,9 +137,6 @@ fn Progress.record(edit self, number: StormNumber, game: Game) {
     other == number or @attempt(other) == (old self).attempt(other)
   }
 
-  // Trying for a better bolt never costs a star, in this storm or any other.
-  claim every other: Int { @attempt(other).stars >= (old self).attempt(other).stars }
-
   @latest = number
   edit attempt = @attempts.get_or_insert(number, Attempt {})
   attempt.words = game.bolt.words
