@@ -127,7 +127,7 @@ These are **proved**, for every call that returns. The files are in site/src/rul
 | Letters are blocked exactly when one of them lands on a balloon, and the hit that's found is the first. | `first_hit`, `is_blocked` |
 | Storms 1 to 100 have no balloons. | `season.storm_numbered` |
 | Removing a word removes only that word. Every other keeps its whole path and its rod, and the storm stays the same. | `Bolt.remove`, `Game.take_back` |
-| A word costs 1 for each of its beginnings that the bolt lacks, and adding it takes just that. | `Bolt.cost_of`, `Game.play` |
+| A word costs 1 for each of its beginnings that the bolt lacks, and adding it takes just that. | `Bolt.cost_of`, `Game.add` |
 | A word's refund is 1 for each of its beginnings that no other word has, and removing it gives back just that. Straight after it's added, that's what it cost. | `Bolt.refund_for`, `Game.take_back`, `a_refund_matches_the_cost` |
 | A word asks for a swap exactly when it's listed, unblocked, not in the bolt, and ends on a rod that has a word. The refund is that word's, and the cost is the new word's in the bolt without it. | `Game.swap_for` |
 | A swap is made exactly when the charge that's left, with the refund, covers the cost, and the charge changes by just those two. Otherwise nothing changes. | `Game.swap` |
@@ -142,10 +142,10 @@ These are **proved**, for every call that returns. The files are in site/src/rul
 | Cost aside, letters lead to a rod exactly when it has no word, and a listed, unblocked word that begins with them ends on it. | `Rod.lies_ahead_of` |
 | Rebuilding a game from its words, as the page does after each move and on a reload, gives the same words in the same order, on the same rods, for the same charge. | `replaying_changes_nothing` |
 | A saved word is left out only if it's unlisted or blocked, or the charge can't cover it along with those that were kept. | `Game.after` |
-| A move adds, removes or swaps in just its own word, and a refused word changes no progress. | `Progress.play`, `Progress.take_back` |
-| A word that asks for a swap is never added as a stray. Enter makes the swap just when the charge covers it and this tab has shown the old word. | `Progress.play` |
-| Only a win earns stars: three if it costs no more than the storm's known words, two if it's within 2 of them, and otherwise one. A storm keeps the most that it has earned. | `Progress.play`, `Progress.take_back` |
-| A move changes no count of hints, and no other storm. Counting a hint never panics. It adds 1 to that storm's hints, unless they're at their maximum of 2^56, and changes nothing else. | `Progress.play`, `Progress.take_back`, `Progress.count_hint` |
+| A move adds, removes or swaps in just its own word, and a refused word changes no progress. | `Progress.add_or_swap`, `Progress.take_back` |
+| A word that asks for a swap is never added as a stray. Enter makes the swap just when the charge covers it and this tab has shown the old word. | `Progress.add_or_swap` |
+| Only a win earns stars: three if it costs no more than the storm's known words, two if it's within 2 of them, and otherwise one. A storm keeps the most that it has earned. | `Progress.add_or_swap`, `Progress.take_back` |
+| A move changes no count of hints, and no other storm. Counting a hint never panics. It adds 1 to that storm's hints, unless they're at their maximum of 2^56, and changes nothing else. | `Progress.add_or_swap`, `Progress.take_back`, `Progress.count_hint` |
 | When a tab takes in a newer save, a storm that it hadn't changed is just as saved. One that it had keeps the tab's words, unless the save has a changed entry for it too, and gets the higher stars and hints. Noticing the newer save and writing the result are only tested. | `merged` |
 | Of a damaged save's entries, each storm gets the whole of its first readable one, less any unlisted words, whatever the others hold, and nothing if it has none. An entry is readable if the strict JSON reader takes it and its number is a storm's. Finding the entries and passing them on are only tested. | `readable_attempts`, `read_entry` |
 | A save counts as damaged exactly when the strict JSON reader refuses it, or it has a storm number outside 1 to 150 or an unlisted word. What's left of it has neither. That the reader refuses a misspelled name is only tested. | `damage_in`, `read_sound` |

@@ -80,7 +80,7 @@ pub fn submit() {
   if word.is_empty() { return }
   current = @puzzle
   seen = copy @game.bolt.words
-  if @saved.change(it => it.play(current, word, seen)) is some(receipt) {
+  if @saved.change(it => it.add_or_swap(current, word, seen)) is some(receipt) {
     @field = ""
     report_move(match receipt {
       :added(cost) => "Added {word} for {cost} charge."

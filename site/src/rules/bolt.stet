@@ -62,9 +62,7 @@ pub fn Bolt.refund_for(self, word: Str) -> Int {
   spec own = @segments.keys().filter(segment => not @is_shared(segment, word))
   proof pigeonhole(own, segment => segment, beginnings(word))
 
-  var rest = copy self
-  rest.remove(word)
-  @spent() - rest.spent()
+  @spent() - @without(word).spent()
 }
 
 pub fn Bolt.add(edit self, word: Str) {

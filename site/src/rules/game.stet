@@ -32,7 +32,7 @@ spec fn Game.has_room_for(self, word: Str) -> Bool {
   }
 }
 
-// Plays the words in turn, and passes over any that's refused.
+// Adds the words in turn, and passes over any that's refused.
 pub fn Game.after(storm: Storm, played: [Text]) -> Game {
   claim identical(result.storm, storm)
   claim every word in result.bolt.words { played.has(word) }
@@ -55,7 +55,7 @@ pub fn Game.after(storm: Storm, played: [Text]) -> Game {
 
     invariant if is_faultless { game.bolt.words == played[..done] }
 
-    _ = game.play(word)
+    _ = game.add(word)
   }
 
   game
@@ -89,7 +89,7 @@ pub fn Game.refusal(self, word: Str) -> Refusal? {
 
 // Adds the word, and never swaps, since saves and hints rely on every other word staying. Returns
 // false if it's refused.
-pub fn Game.play(edit self, word: Str) -> Bool {
+pub fn Game.add(edit self, word: Str) -> Bool {
   claim result == (old @refusal(word) is none)
   claim if result { @bolt.words == old @bolt.words + [word] } else { identical(self, old self) }
   claim if result {

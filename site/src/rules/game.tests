@@ -24,7 +24,7 @@ test "rods can't share a spot, crowd each other or stand out of order" {
 test "the last rod wins, even with the last of the charge" {
   var game = Game.after(sample(0), known[..4])
   expect not game.is_won() and game.charge_left() == 2
-  expect game.play("STONY")
+  expect game.add("STONY")
   expect game.is_won() and game.charge_left() == 0
 }
 
@@ -58,7 +58,7 @@ test "a rod shows its earliest word, through a replay and until that's taken bac
   var game = Game.after(sample(0), ["START", "STARE"])
   expect game.word_at(spot_after("STARE")) == "START"
   game.take_back("START")
-  expect game.play("START")
+  expect game.add("START")
   expect Game.after(game.storm, game.bolt.words).word_at(spot_after("START")) == "STARE"
 }
 
@@ -69,7 +69,7 @@ test "a blocked word is refused for no charge, and for that reason before its co
   var game = among_balloons(["STARE", "STICKY", "LIGHT"])
   expect game.refusal("STORM") == :blocked and game.refusal("STOZ") == :not_listed
   expect game.refusal("CLOUDY") == :blocked and game.refusal("BREEZE") == :too_costly
-  expect not game.play("STORM")
+  expect not game.add("STORM")
   expect game.charge_left() == 5
 }
 

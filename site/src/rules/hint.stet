@@ -40,7 +40,7 @@ fn word_to_spell(game: Game, typed: Str) -> Text? {
   for word in words.starting_with(typed) {
     if not needed.has(spot_after(word)) { continue }
     var grown = copy game
-    if grown.play(word) and least_total(grown) == least { return word }
+    if grown.add(word) and least_total(grown) == least { return word }
   }
 
   nearest
@@ -57,7 +57,7 @@ fn word_to_remove(stuck: Game) -> Text {
   }
 
   for word in removed {
-    _ = game.play(word)
+    _ = game.add(word)
     if not can_finish(game) { return word }
   }
 

@@ -85,7 +85,7 @@ test "following the hints wins from any position" (number: StormNumber, picks: L
         game.take_back(word)
       }
       :type_letters(letters) if letters == typed => {
-        expect game.play(typed)
+        expect game.add(typed)
         could_finish = true
         typed = ""
       }
@@ -102,7 +102,7 @@ test "hints from an empty bolt never touch a balloon, and win for the least" {
   for _ in 0..60 {
     some(:type_letters(letters)) = next_hint(game, typed) else break
     expect not solver.touches(letters, game.storm.balloons)
-    typed = if letters == typed and game.play(letters) { "" } else { letters }
+    typed = if letters == typed and game.add(letters) { "" } else { letters }
   }
 
   expect game.is_won() and game.bolt.spent() == game.storm.answer.spent()
@@ -115,7 +115,7 @@ test "a player is warned just when no words could finish" (number: StormNumber, 
   // Words from the storm's own trunk are cheap, so they bring the bolt to its limit by small steps.
   nearby: List<Text> = words.starting_with(game.storm.answer.words[0].first_bytes(1))
   for pick in picks {
-    _ = game.play(nearby[Int(pick) % nearby.size])
+    _ = game.add(nearby[Int(pick) % nearby.size])
     least = game.bolt.spent()
       + solver.least_by_alphabet(game.storm.rods, game.storm.balloons, game.bolt.words)
     expect least_total(game) == least and can_finish(game) == (least <= game.storm.charge)

@@ -47,7 +47,7 @@ pub type Receipt = added(cost: Int) | swapped(Swap)
 
 // Plays a word on the saved bolt, by a swap if its rod has a word, or returns none if it's refused.
 // `seen` has the words that the player was shown, which may lack some that another tab has saved.
-pub fn Progress.play(edit self, puzzle: Puzzle, word: Str, seen: [Text]) -> Receipt? {
+pub fn Progress.add_or_swap(edit self, puzzle: Puzzle, word: Str, seen: [Text]) -> Receipt? {
   claim keeps_the_rest(old self, self, puzzle.number)
   claim if result is none {
     identical(self, old self)
@@ -79,7 +79,7 @@ pub fn Progress.play(edit self, puzzle: Puzzle, word: Str, seen: [Text]) -> Rece
   }
 
   cost = game.bolt.cost_of(word)
-  if not game.play(word) { return none }
+  if not game.add(word) { return none }
   @record(puzzle.number, game)
   :added(cost)
 }

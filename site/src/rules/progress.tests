@@ -5,7 +5,7 @@ import ./solver
 
 fn play_all(edit progress: Progress, number: StormNumber, words: [Text]) {
   for word in words {
-    expect progress.play(Puzzle(number), word, []) is some(:added(_))
+    expect progress.add_or_swap(Puzzle(number), word, []) is some(:added(_))
   }
 }
 
@@ -50,7 +50,8 @@ test "hints are counted up to the maximum, and stay there" {
 test "either of two trunks earns three stars in storm 101" {
   var progress = Progress {}, spent = 0
   for word in each("STEAD SNAG STEAK SNAKE STICKY", "FORGE FORT FORTH GLORY GLOOMY").words() {
-    some(:added(cost)) = progress.play(Puzzle(101), word, []) else panic("it should be added")
+    some(:added(cost)) =
+      progress.add_or_swap(Puzzle(101), word, []) else panic("it should be added")
     spent += cost
   }
 
@@ -99,7 +100,7 @@ test "adding and swapping agree with a plain bolt, as each save is replayed" (pi
     // The step is added so that a run of small picks still tries every word.
     word = choices[(Int(pick) + 7 * step) % choices.size]
     before = copy progress
-    receipt = progress.play(puzzle, word, model.words())
+    receipt = progress.add_or_swap(puzzle, word, model.words())
     expect receipt == model.enter(puzzle, word)
     expect receipt is not none or progress == before
     game = Game.after(puzzle.storm, progress.attempt(puzzle.number).words)

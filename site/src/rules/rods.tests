@@ -27,7 +27,7 @@ test "the rods that glow are those that one more word can strike" (
     not game.reaches(rod.spot) and words.starting_with(typed).any(word => {
       if spot_after(word) != rod.spot { return false }
       var grown = copy game
-      grown.play(word)
+      grown.add(word)
     })
   })
 
