@@ -1,5 +1,5 @@
 // What the page says about the letters that have been typed.
-import ./balloons { first_hit, is_blocked }
+import ./balloons { first_hit }
 import ./game { Game, Swap }
 import ./hint
 import ./path { spot_after }
@@ -10,28 +10,39 @@ import ./words
 pub type Tone = plain | good | bad
 pub data Advice { text: Text, tone: Tone = :plain }
 
-pub fn on_typing(game: Game, typed: Str) -> Advice {
-  if game.swap_for(typed) is some(swap) { return on_swap(game, typed, swap) }
+// What the typed letters amount to. They needn't be a whole word to hit a balloon, but they do have
+// to begin one.
+type Standing = addable | swap(Swap) | already_there | too_costly | blocked(hit: Text) | not_listed
+
+fn standing_of(game: Game, typed: Str) -> Standing {
+  if game.swap_for(typed) is some(swap) { return :swap(swap) }
   match game.refusal(typed) {
-    none => on_playable(game, typed)
-    some(:not_listed) | some(:blocked) => on_beginning(game, typed)
-    some(:already_there) => Advice { text: "{typed} is already in the bolt." }
-    some(:too_costly) => Advice {
-      text: "{typed} needs {game.bolt.cost_of(typed)} charge, and you have {game.charge_left()}.",
-      tone: :bad,
+    none => :addable
+    some(:already_there) => :already_there
+    some(:too_costly) => :too_costly
+    some(:blocked) | some(:not_listed) => match first_hit(typed, game.storm.balloons) {
+      some(hit) if words.can_begin(typed) => :blocked(hit)
+      else => :not_listed
     }
   }
 }
 
+pub fn on_typing(game: Game, typed: Str) -> Advice {
+  describe(game, typed, standing_of(game, typed))
+}
+
 pub fn on_refused(game: Game, typed: Str) -> Advice {
-  // A swap that the charge covers is only held back until the player has seen it, so offer it.
-  if game.swap_for(typed) is some(swap) { return on_swap(game, typed, swap) }
-  hits_balloon = words.can_begin(typed) and is_blocked(typed, game.storm.balloons)
-  if words.is_listed(typed) or hits_balloon {
-    return Advice { ..on_typing(game, typed), tone: :bad }
+  standing = standing_of(game, typed)
+  if standing is :not_listed {
+    return Advice {
+      text: "{typed} isn't in the list, whose words have 4 to 6 letters.",
+      tone: :bad,
+    }
   }
 
-  Advice { text: "{typed} isn't in the list, whose words have 4 to 6 letters.", tone: :bad }
+  // A swap that the charge covers is only held back until the player has seen it, so it's an offer.
+  told = describe(game, typed, standing)
+  if standing is :swap(_) { told } else { Advice { ..told, tone: :bad } }
 }
 
 // What to do next, while nothing is typed. Each season's first storm teaches what's new in it.
@@ -51,7 +62,21 @@ pub fn between_words(game: Game, number: StormNumber) -> Advice {
   Advice { text }
 }
 
-fn on_playable(game: Game, word: Str) -> Advice {
+fn describe(game: Game, typed: Str, standing: Standing) -> Advice {
+  match standing {
+    :addable => on_addable(game, typed)
+    :swap(swap) => on_swap(game, typed, swap)
+    :already_there => Advice { text: "{typed} is already in the bolt." }
+    :too_costly => Advice {
+      text: "{typed} needs {game.bolt.cost_of(typed)} charge, and you have {game.charge_left()}.",
+      tone: :bad,
+    }
+    :blocked(hit) => Advice { text: "{hit} hits a balloon.", tone: :bad }
+    :not_listed => on_beginning(game, typed)
+  }
+}
+
+fn on_addable(game: Game, word: Str) -> Advice {
   cost = game.bolt.cost_of(word)
   rod = rods_of(game).first_where(it => it.spot == spot_after(word)) else return Advice {
     text: "{word} ends on no rod. {prospects(game, word) else "It would cost {cost} charge."}",
@@ -84,10 +109,6 @@ fn on_swap(game: Game, word: Str, swap: Swap) -> Advice {
 fn on_beginning(game: Game, typed: Str) -> Advice {
   if not words.can_begin(typed) {
     return Advice { text: "No word in the list begins with {typed}.", tone: :bad }
-  }
-
-  if first_hit(typed, game.storm.balloons) is some(hit) {
-    return Advice { text: "{hit} hits a balloon.", tone: :bad }
   }
 
   if prospects(game, typed) is some(text) { return Advice { text } }
