@@ -36,9 +36,18 @@ pub fn Rod.lies_ahead_of(self, typed: Str, balloons: [Spot]) -> Bool {
       word.starts_with(typed) and spot_after(word) == @spot and steers_clear(word, balloons)
     })
 
-  @word is none
-    and solver.words_ending_at(@spot)
-      .any(word => word.starts_with(typed) and not is_blocked(word, balloons))
+  @word is none and any_word_reaches(@spot, typed, balloons, _ => true)
+}
+
+// Whether some word that begins with these letters gets to the spot unblocked, and passes the test.
+fn any_word_reaches(
+  spot: Spot,
+  typed: Str,
+  balloons: [Spot],
+  passes: pure fn(Str) -> Bool,
+) -> Bool {
+  solver.words_ending_at(spot)
+    .any(word => word.starts_with(typed) and not is_blocked(word, balloons) and passes(word))
 }
 
 // Whether the word goes on from the typed letters, and ends on this rod, which needs one.
@@ -74,12 +83,12 @@ fn can_afford_to_reach(game: Game, spot: Spot, typed: Str) -> Bool {
       and game.bolt.cost_of(word) <= game.charge_left()
   })
 
-  for word in solver.words_ending_at(spot) {
-    if not word.starts_with(typed) or is_blocked(word, game.storm.balloons) { continue }
-    if game.bolt.cost_of(word) <= game.charge_left() { return true }
-  }
-
-  false
+  any_word_reaches(
+    spot,
+    typed,
+    game.storm.balloons,
+    word => game.bolt.cost_of(word) <= game.charge_left(),
+  )
 }
 
 // The words that no rod needs: those that end in the air, or where an earlier word does.
