@@ -38,9 +38,8 @@ test "the hints ask for no word back that the player could have kept" {
 
   // The player finds one of the storm's own words, and then goes down another trunk.
   for i, trunk in ["A", "F", "G", "O", "R"] {
-    others = made.rods.filter_map(
-      rod => solver.words_ending_at(rod).first_where(word => word.starts_with(trunk))
-    )
+    others =
+      made.rods.filter_map(rod => words.ending_at(rod).first_where(word => word.starts_with(trunk)))
     var game = Game.after(made, [made.answer.words[i]] + others), removed = List<Text>()
     while next_hint(game, "") is some(:remove(word)) {
       game.take_back(word)

@@ -2,7 +2,6 @@
 import ./balloons { is_blocked, steers_clear }
 import ./game { Game }
 import ./path { Spot, spot_after }
-import ./solver
 import ./words
 
 // From left to right.
@@ -36,6 +35,8 @@ pub fn Rod.lies_ahead_of(self, typed: Str, balloons: [Spot]) -> Bool {
       word.starts_with(typed) and spot_after(word) == @spot and steers_clear(word, balloons)
     })
 
+  // The prover only finds this by a long search.
+  prove every word in words.ending_at(@spot) { words.all.has(word) and spot_after(word) == @spot }
   @word is none and any_word_reaches(@spot, typed, balloons, _ => true)
 }
 
@@ -46,7 +47,7 @@ fn any_word_reaches(
   balloons: [Spot],
   passes: pure fn(Str) -> Bool,
 ) -> Bool {
-  solver.words_ending_at(spot)
+  words.ending_at(spot)
     .any(word => word.starts_with(typed) and not is_blocked(word, balloons) and passes(word))
 }
 
@@ -77,7 +78,7 @@ pub fn rods_open_to(game: Game, typed: Str) -> List<Rod> {
 }
 
 fn can_afford_to_reach(game: Game, spot: Spot, typed: Str) -> Bool {
-  claim result == (any word in solver.words_ending_at(spot) {
+  claim result == (any word in words.ending_at(spot) {
     word.starts_with(typed)
       and steers_clear(word, game.storm.balloons)
       and game.bolt.cost_of(word) <= game.charge_left()

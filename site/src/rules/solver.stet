@@ -5,27 +5,6 @@ import ./bolt { Bolt }
 import ./path { Spot, spot_after }
 import ./words
 
-// The listed words that end on each spot, in alphabetical order.
-type Index { by_spot: Map<Spot, List<Text>> }
-  claim every word in words.all { @by_spot.has(spot_after(word)) }
-  claim every spot, group in @by_spot {
-    group == words.all.filter(word => spot_after(word) == spot)
-  }
-
-fn Index.new() -> Index {
-  Index { by_spot: words.all.group_by(word => spot_after(word)) }
-}
-
-const index = Index()
-
-pub fn words_ending_at(spot: Spot) -> [Text] {
-  claim every word: Text {
-    result.has(word) == (words.is_listed(word) and spot_after(word) == spot)
-  }
-
-  index.by_spot.get(spot) else []
-}
-
 // A word that ends on a rod. A set of rods is an Int with a bit for each, and this has one bit.
 data Candidate { word: Text, rods: Int }
 
@@ -39,7 +18,7 @@ type Plans = Map<Int, Plan>
 pub fn cheapest_words(rods: [Spot], balloons: [Spot], paid: Bolt = Bolt()) -> List<Text>? {
   var candidates = List<Candidate>()
   for i, rod in rods {
-    for word in words_ending_at(rod) {
+    for word in words.ending_at(rod) {
       if not is_blocked(word, balloons) { candidates.push(Candidate { word, rods: 1 << i }) }
     }
   }

@@ -1,7 +1,6 @@
 import ./path { bend }
 import ./season { storm_count, storm_numbered }
 
-expect words_ending_at(Spot { column: 2, row: 5 }).has("STORK")
 expect cheapest_words([Spot { column: 0, row: 5 }, Spot { column: 40, row: 5 }], []) is none
 
 test "one word may end on the way to another" {
@@ -24,7 +23,7 @@ pub fn touches(word: Str, balloons: [Spot]) -> Bool {
 fn plain_least(rods: [Spot], balloons: [Spot], chosen: Bolt, limit: Int) -> Int {
   rod = rods.first() else return chosen.spent()
   var least = limit
-  for word in words_ending_at(rod) {
+  for word in words.ending_at(rod) {
     var shared = 0
     while shared < word.size and chosen.segments.has(word[..shared + 1]) { shared += 1 }
     if chosen.spent() + word.size - shared >= least or touches(word, balloons) { continue }

@@ -1,4 +1,5 @@
 // The built-in list of words. They're in capitals, and in alphabetical order.
+import ./path { Spot, spot_after }
 
 pub const shortest = 4
 pub const longest = 6
@@ -7,11 +8,16 @@ const alphabet = "ABCDEFGHIJKLMNOPQRSTUVWXYZ"
 const source: Str = embed "words.txt"
 pub const all: List<Text> = source.words().list().map(word => "{word}")
 
-// Every word of a save is looked up each time that it's read, so they're kept in a set too.
-type Index { words: Set<Text> }
+// Reading a save looks up each of its words, and typing looks up those that end on each rod, so
+// neither should have to go through the list.
+type Index { words: Set<Text>, by_spot: Map<Spot, List<Text>> }
   claim every word: Text { @words.has(word) == all.has(word) }
+  claim every word in all { @by_spot.has(spot_after(word)) }
+  claim every spot, group in @by_spot { group == all.filter(word => spot_after(word) == spot) }
 
-fn Index.new() -> Index { Index { words: Set.of(all) } }
+fn Index.new() -> Index {
+  Index { words: Set.of(all), by_spot: all.group_by(word => spot_after(word)) }
+}
 
 const index = Index()
 
@@ -19,6 +25,15 @@ pub fn is_listed(word: Str) -> Bool {
   claim result == all.has(word)
 
   index.words.has(word)
+}
+
+// The listed words that end on this spot, in alphabetical order.
+pub fn ending_at(spot: Spot) -> [Text] {
+  claim every word: Text {
+    result.has(word) == (is_listed(word) and spot_after(word) == spot)
+  }
+
+  index.by_spot.get(spot) else []
 }
 
 // The listed words that begin with these letters, in alphabetical order.

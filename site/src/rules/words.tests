@@ -8,6 +8,8 @@ expect starting_with("STOR") == ["STORE", "STORK", "STORM", "STORMY", "STORY"]
 expect starting_with("").size == all.size
 expect starting_with("ZZ").is_empty()
 
+expect ending_at(Spot { column: 2, row: 5 }).has("STORK")
+
 expect next_steps("STOR") == ["STORE", "STORK", "STORM", "STORY"]
 
 expect known_part("STOXM") == "STO"
