@@ -125,7 +125,7 @@ These are **proved**, for every call that returns. The files are in site/src/rul
 | Each of a storm's five rods stands where a listed word ends. Those five are the storm's *known words*. They touch no balloon, the charge covers them together, and playing them wins. | `Storm`, `every_storm_can_be_won` |
 | No letter of a played word lies on a balloon, whether it was typed, swapped in, hinted or read from a save. | `Game`, `no_letter_lies_on_a_balloon` |
 | Letters are blocked exactly when one of them lands on a balloon, and the hit that's found is the first. | `first_hit`, `is_blocked` |
-| Storms 1 to 100 have no balloons. | `season.storm_numbered` |
+| Storms 1 to 100 have no balloons. | `storm_numbered` |
 | Removing a word removes only that word. Every other keeps its whole path and its rod, and the storm stays the same. | `Bolt.remove`, `Game.take_back` |
 | A word costs 1 for each of its beginnings that the bolt lacks, and adding it takes just that. | `Bolt.cost_of`, `Game.add` |
 | A word's refund is 1 for each of its beginnings that no other word has, and removing it gives back just that. Straight after it's added, that's what it cost. | `Bolt.refund_for`, `Game.take_back`, `a_refund_matches_the_cost` |

@@ -4,7 +4,7 @@ import ./game { Game, Swap }
 import ./hint
 import ./path { spot_after }
 import ./rods { rods_of, rods_open_to }
-import ./season { StormNumber }
+import ./season { Season, StormNumber }
 import ./words
 
 pub type Tone = plain | good | bad
@@ -51,10 +51,12 @@ pub fn between_words(game: Game, number: StormNumber) -> Advice {
     return Advice { text: "Too little charge is left to finish, so remove a word.", tone: :bad }
   }
 
+  teaches_trunks = number == Season.first.first_storm
+  teaches_balloons = number == Season.second.first_storm
   text = match game.bolt.words {
-    [] if number == 1 => "Try typing STORM, and watch each letter bend the bolt."
-    ["STORM"] if number == 1 => "Now try STORK, which shares its trunk."
-    [] if number == 101 => "No letter may land on a balloon. Steer around them."
+    [] if teaches_trunks => "Try typing STORM, and watch each letter bend the bolt."
+    ["STORM"] if teaches_trunks => "Now try STORK, which shares its trunk."
+    [] if teaches_balloons => "No letter may land on a balloon. Steer around them."
     [] => "Look for a beginning that keeps many rods glowing."
     else => "Fork from the bolt to reach another rod."
   }

@@ -1,6 +1,7 @@
 import ./game { Game }
-import ./path { with_arrow }
+import ./path { Spot, with_arrow }
 import ./published
+import ./solver
 
 // Saved games and shared links name a storm by its number. If these change, so have those storms.
 expect storm_numbered(1).charge == 19

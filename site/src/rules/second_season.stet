@@ -1,11 +1,12 @@
 // The storms that have balloons. They're written out, since they had to be chosen together so that
 // no first letter wins too many, and that search is too slow to run as a storm opens.
 import ./path { Spot }
+import ./season { Season }
 import ./storm { Storm }
 
-type Number = Int where 101 <= it <= 150
+type Number = Int where Season.second.first_storm <= it <= Season.second.last_storm
 
-pub fn storm_numbered(number: Number, spare: u8) -> Storm {
+pub fn planned_storm(number: Number, spare: u8) -> Storm {
   claim result.spare() == spare
 
   (cheapest, places) = plan(number)
