@@ -43,6 +43,3 @@ pub fn Mark.on(layout: Layout) -> Mark {
 fn Mark.covers(self, distance: F64) -> Bool {
   distance <= @disc_radius or (distance - @ring_radius).abs() <= @line_width / 2.0
 }
-
-// A letter that could come next lies on a disc of this size, behind every badge.
-pub fn feeler_radius(layout: Layout) -> F64 { 0.75 * layout.badge_radius() }

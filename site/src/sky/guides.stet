@@ -1,4 +1,4 @@
-// What helps the player to aim: the grid, the letters that could come next, and the rods' tips.
+// What helps the player to aim: the grid, the lines to the next letters, and the rods' tips.
 import browser
 import vectors { vec2 }
 import ../rules/path { Spot }
@@ -6,9 +6,9 @@ import ../rules/rods { Rod }
 import ../rules/words
 import ./layout { Layout }
 import ./lightning
+import ./next_letters { NextLetter }
 import ./paint { Pen }
 import ./shapes { crooked, segment_line }
-import ./targets { Target }
 
 pub fn draw_grid(pen: Pen, layout: Layout) {
   columns = (layout.reach - 0.9).to_int_clamped(0, 24)
@@ -24,10 +24,11 @@ pub fn draw_grid(pen: Pen, layout: Layout) {
   }
 }
 
-pub fn draw_feelers(pen: Pen, layout: Layout, feelers: [Target], seconds: F64) {
-  for i, feeler in feelers {
+// A faint line shows the way that the bolt would take for each next letter.
+pub fn draw_ways_ahead(pen: Pen, layout: Layout, offered: [NextLetter], seconds: F64) {
+  for i, next in offered {
     pen.begin_path()
-    paint.trace_line(pen, segment_line(layout, feeler.letters))
+    paint.trace_line(pen, segment_line(layout, next.letters))
     shimmer = 0.3 + 0.16 * (seconds * 1.7 + F64(i) * 2.4).sin()
     paint.stroke(pen, "rgb(200 195 255 / {shimmer})", 0.9)
   }

@@ -2,12 +2,12 @@
 import browser
 import ../rules/path { Spot, bend }
 import ../rules/rods { Rod }
-import ./badges { Badge, badges_of, edge_width, feeler_radius }
+import ./badges { Badge, badges_of, edge_width }
 import ./balloon
 import ./layout { Layout }
 import ./motion { Motion }
+import ./next_letters { NextLetter }
 import ./paint { Pen }
-import ./targets { Target }
 
 pub table Look | fill: Str | edge: Str | ink: Str {
   paid         | "#211c58" | "#b9b0ff" | "#ffffff"
@@ -54,12 +54,12 @@ fn draw_badge(pen: Pen, layout: Layout, badge: Badge, look: Look) {
 }
 
 // Each has a dark backing, so that it can be read where the bolt passes behind it.
-pub fn draw_next_letters(pen: Pen, layout: Layout, feelers: [Target]) {
+pub fn draw_next_letters(pen: Pen, layout: Layout, offered: [NextLetter]) {
   size = layout.badge_radius()
-  for feeler in feelers {
-    letter = feeler.letters[feeler.letters.size - 1]
+  for next in offered {
+    letter = next.letters[next.letters.size - 1]
     color = if bend(letter) < 0 { "#7fd8ff" } else { "#ffb08a" }
-    paint.disc(pen, feeler.point, feeler_radius(layout), "#12142f")
-    paint.write(pen, "{Char(letter)}", feeler.point, size * 1.05, color)
+    paint.disc(pen, next.point, next_letters.disc_radius(layout), "#12142f")
+    paint.write(pen, "{Char(letter)}", next.point, size * 1.05, color)
   }
 }

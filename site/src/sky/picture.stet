@@ -10,8 +10,8 @@ import ./layout { Layout }
 import ./letters
 import ./lightning
 import ./motion { Motion }
+import ./next_letters
 import ./paint { Pen }
-import ./targets
 import ./weather { CloudBank }
 
 pub data Picture {
@@ -52,11 +52,11 @@ fn Picture.draw_play(self, pen: Pen, rods: [Rod]) {
     }
   }
 
-  feelers = targets.feelers(@layout, @game.bolt, @game.storm.balloons, @typed)
-  guides.draw_feelers(pen, @layout, feelers, @seconds)
+  offered = next_letters.offered(@layout, @game.bolt, @game.storm.balloons, @typed)
+  guides.draw_ways_ahead(pen, @layout, offered, @seconds)
   @draw_balloons(pen, 0.0)
   lightning.draw_bolt(pen, @layout, @game.bolt, @motion)
-  letters.draw_next_letters(pen, @layout, feelers)
+  letters.draw_next_letters(pen, @layout, offered)
   letters.draw_letters(pen, @layout, @motion, rods, @game.storm.balloons, @typed)
 }
 

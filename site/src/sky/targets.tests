@@ -1,16 +1,11 @@
+import vectors { vec2 }
+import ../rules/words
+
 const laptop = Layout { width: 880.0, height: 800.0 }
 
 // The bolt has grown in full, and there are no balloons.
 fn click_on(layout: Layout, bolt: Bolt, typed: Str, click: Point) -> Text? {
   letters_at(layout, bolt, [], bolt.segments.keys(), typed, click)
-}
-
-test "a feeler is offered where each unpaid next letter would land" {
-  expect feelers(laptop, Bolt.of(["STORM"]), [], "STOR") == [
-    Target { letters: "STORE", point: vec2(320.0, 536.0) },
-    Target { letters: "STORK", point: vec2(520.0, 536.0) },
-    Target { letters: "STORY", point: vec2(480.0, 536.0) },
-  ]
 }
 
 test "clicks on a shared badge take turns between its branches" {
@@ -36,24 +31,6 @@ test "clicks on any badge go through all of its branches, once each" (picks: [u1
 
     expect picked.sorted() == branches.sorted()
   }
-}
-
-test "on a phone, no letter is left under a badge of the row below" {
-  phone = Layout { width: 390.0, height: 370.0 }
-  offered = feelers(phone, Bolt.of(["SURFER", "SALT"]), [], "SU").map(it => it.letters)
-  expect offered.has("SUA") and not offered.has("SUD")
-}
-
-test "no letter is offered on a balloon, beyond one or in front of one" {
-  balloons = [Spot { column: 0, row: 3 }, Spot { column: 2, row: 2 }]
-  expect feelers(laptop, Bolt(), balloons, "ST").map(it => it.letters).sorted()
-    == ["STA", "STE", "STI", "STR", "STU", "STY"]
-  expect feelers(laptop, Bolt(), balloons, "STO").is_empty()
-
-  // L, N, O and P hang in a column, which reaches the next row on a phone.
-  phone = Layout { width: 390.0, height: 370.0 }
-  offered = feelers(phone, Bolt(), balloons, "").map(it => it.letters)
-  expect offered.has("L") and not offered.has("P")
 }
 
 // In its first row, S·B·E reaches from x = 158 to 197, and the next column to the left is at 160.
