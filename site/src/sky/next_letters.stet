@@ -18,6 +18,10 @@ pub data NextLetter { letters: Text, point: Point }
 // Each lies on a disc of this size, behind every badge.
 pub fn disc_radius(layout: Layout) -> F64 { 0.75 * layout.badge_radius() }
 
+pub fn NextLetter.covers(self, layout: Layout, point: Point) -> Bool {
+  (@point - point).length() <= disc_radius(layout)
+}
+
 // This leaves out those that are blocked or that the bolt has already. Those that land on one spot
 // hang in a column, below any badge that's there.
 pub fn offered(layout: Layout, bolt: Bolt, balloons: [Spot], typed: Str) -> List<NextLetter> {

@@ -7,11 +7,11 @@ import ./layout { Layout }
 import ./motion { Motion }
 import ./paint { Pen }
 import ./picture { Picture }
-import ./targets
+import ./targets { Frame, Targets }
 import ./weather
 
-// The layout and the badges of the latest frame, which are what a click is aimed at.
-var shown: (Layout, List<Text>)? = none
+// It's none until the first frame has been drawn.
+var shown: Frame? = none
 
 pub view Sky() {
   var is_over_letter = false
@@ -47,9 +47,14 @@ fn whereabouts(balloons: [Spot]) -> Text {
 
 fn letters_under(event: PointerEvent) -> Text? {
   if play.game.is_won() { return none }
-  (layout, grown) = try @shown
-  click = vec2(event.x, event.y)
-  targets.letters_at(layout, play.game.bolt, play.balloons, grown, play.typed, click)
+  frame = try @shown
+  Targets {
+    frame,
+    bolt: play.game.bolt,
+    balloons: play.balloons,
+    typed: play.typed,
+    leader: play.leader,
+  }.letters_at(vec2(event.x, event.y))
 }
 
 fn fork_at(event: PointerEvent) {
@@ -74,7 +79,7 @@ fn animate(canvas: HTMLCanvasElement) {
     (width, height) = (F64(canvas.client_width), F64(canvas.client_height))
     if width == 0.0 or height == 0.0 { continue }
     layout = Layout { width, height, reach: motion.reach }
-    @shown = (layout, motion.grown())
+    @shown = Frame { layout, grown: motion.grown() }
     fit_pixels(pen, layout)
     Picture {
       layout,

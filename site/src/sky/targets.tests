@@ -1,11 +1,13 @@
 import vectors { vec2 }
+import ../rules/balloons { leader_of }
 import ../rules/words
 
 const laptop = Layout { width: 880.0, height: 800.0 }
 
 // The bolt has grown in full, and there are no balloons.
 fn click_on(layout: Layout, bolt: Bolt, typed: Str, click: Point) -> Text? {
-  letters_at(layout, bolt, [], bolt.segments.keys(), typed, click)
+  frame = Frame { layout, grown: bolt.segments.keys() }
+  Targets { frame, bolt, balloons: [], typed, leader: leader_of(typed, []) }.letters_at(click)
 }
 
 test "clicks on a shared badge take turns between its branches" {
@@ -38,9 +40,10 @@ const tall_phone = Layout { width: 390.0, height: 392.0 }
 
 test "of two badges that overlap, the one that was drawn later takes the click" {
   bolt = Bolt.of(["STORM", "BANG", "EIGHT", "DRESS"])
-  click = vec2(165.0, 106.0)
-  expect letters_at(tall_phone, bolt, [], ["S", "B", "E", "D"], "", click) == "D"
-  expect letters_at(tall_phone, bolt, [], ["D", "S", "B", "E"], "", click) == "S"
+  (order, pick) = each(("SBED", "D"), ("DSBE", "S"))
+  frame = Frame { layout: tall_phone, grown: order.bytes.map(letter => "{Char(letter)}") }
+  targets = Targets { frame, bolt, balloons: [], typed: "", leader: "" }
+  expect targets.letters_at(vec2(165.0, 106.0)) == pick
 }
 
 test "a next letter that's partly behind a badge takes a click on the part that shows" {
@@ -57,9 +60,8 @@ test "of two next letters that overlap, the lower is on top" {
 
 test "the mark on a balloon takes a click, but not one on a badge that shows through its ring" {
   (bolt, balloons) = (Bolt.of(["STORM", "BANG", "EIGHT"]), [Spot { column: -2, row: 1 }])
-  picks = [163.0, 167.0, 172.0, 175.0].map(x => {
-    letters_at(tall_phone, bolt, balloons, ["S", "B", "E", "C"], "CHEAP", vec2(x, 106.0)) else ""
-  })
-
+  frame = Frame { layout: tall_phone, grown: ["S", "B", "E", "C"] }
+  targets = Targets { frame, bolt, balloons, typed: "CHEAP", leader: "C" }
+  picks = [163.0, 167.0, 172.0, 175.0].map(x => targets.letters_at(vec2(x, 106.0)) else "")
   expect picks == ["C", "S", "C", "S"]
 }
