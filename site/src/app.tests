@@ -124,16 +124,21 @@ fn missed_by_wheel(tab: BrowserTab, list: Str, items: Str) -> Int {
   }
 }
 
+// The least window that has the roomy layout, in pixels. site/style.css lists the layouts.
+const roomy_width = 46 * 16
+const roomy_height = 34 * 16
+
 test "at any size, a plain wheel brings every listed word and every Remove button into sight" {
   set_time_limit(240s)
-  width = each(1280, 736, 390)
+  width = each(1280, roomy_width, 390)
   tab = open_game()
   play_words(tab, "stay stab stag step stem stew star")
-  for height in [390, 420, 543, 544, 620, 800] {
+  for height in [390, 420, roomy_height - 1, roomy_height, 620, 800] {
     tab.resize(width, height)
     tab.reload()
     tab.type("Your word", "sta")
-    strays = if width >= 736 and height >= 544 { css(".rods") } else { css(".strays") }
+    is_roomy = width >= roomy_width and height >= roomy_height
+    strays = if is_roomy { css(".rods") } else { css(".strays") }
     expect tab.count(css(".words button")) > 20 and tab.count(css(".stray .remove")) == 7
     expect (height, missed_by_wheel(tab, css(".words"), css(".words button"))) == (height, 0)
     expect (height, missed_by_wheel(tab, strays, css(".stray .remove"))) == (height, 0)

@@ -1,3 +1,5 @@
+/* Small windows change these rules, under "Layouts" in site/style.css. */
+
 .typing { display: grid; gap: 0.3rem; max-width: none }
 
 .entry { display: flex; gap: 0.3rem; margin-bottom: 0.2rem }
@@ -49,10 +51,3 @@ input::placeholder { font-size: 1rem; font-weight: 400; letter-spacing: 0; text-
 .mark :global(svg) { display: block; width: 0.9rem; height: 0.9rem; fill: currentColor }
 .key.broad { flex: 1; font-size: 0.8rem }
 .key.ready { border-color: var(--gold); background: var(--gold); color: var(--night) }
-
-/* On a short screen, the keys give way before the sky does. */
-@media (width < 46rem) and (height < 42.5rem), (height < 34rem) {
-  .entry { margin: 0 }
-  .entry > * { height: 2.25rem; min-height: 0 }
-  .key { gap: 0.15rem; height: 2.4rem; min-height: 0 }
-}

@@ -1,3 +1,5 @@
+/* Small windows change these rules, under "Layouts" in site/style.css. */
+
 p { display: flex; align-items: baseline; justify-content: space-between; margin: 0 0 0.3rem }
 strong { font-size: 1.5rem; line-height: 1 }
 small { color: var(--faint) }
@@ -17,11 +19,3 @@ i {
 .wanted { border-color: var(--gold); background: #ffd37a44 }
 .short .wanted { border-color: var(--alarm); background: #ff8f9c44 }
 .short strong { color: var(--alarm) }
-
-@media (width < 46rem), (height < 34rem) {
-  .meter { display: flex; flex: none; align-items: center; gap: 0.5rem; height: 1.25rem }
-  p { display: contents; white-space: nowrap }
-  strong { font-size: 1.15rem }
-  small { order: 1 }
-  .cells { flex: 1; gap: 2px }
-}

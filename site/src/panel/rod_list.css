@@ -1,3 +1,5 @@
+/* Small windows change these rules, under "Layouts" in site/style.css. */
+
 .rods { flex: 0 1 auto; min-height: 10rem; overflow-y: auto }
 ul { margin: 0; padding: 0; list-style: none }
 
@@ -35,36 +37,3 @@ b.own { border-color: currentColor }
 .remove { gap: 0.2rem; height: 100%; min-height: 0; padding-inline: 0.4rem; color: var(--faint) }
 .open .aim span { color: var(--bend-right); font-weight: 600 }
 .open .aim .left { color: var(--bend-left) }
-
-/* On a phone, the rods stand side by side as their towers do, over a row of any strays. */
-@media (width < 46rem), (height < 34rem) {
-  .rods { flex: none; min-height: 0; overflow: visible }
-  ul { display: flex; gap: 0.25rem }
-  li { font-size: 0.72rem }
-
-  .rod {
-    flex: 1 1 0;
-    grid-template: 1rem 1.5rem 1.75rem / minmax(0, 1fr);
-    justify-items: center;
-    min-width: 0;
-    height: auto;
-  }
-
-  .strays { overflow-x: auto; scrollbar-width: none }
-  .stray { flex: none; grid-template-columns: 2.1rem 4.6rem 3rem; height: var(--stray-row) }
-
-  .tiles { align-items: center; justify-content: center; gap: 1px; width: 100%; height: 100% }
-  span.tiles { gap: 2px; padding-inline: 2px }
-
-  b {
-    flex: 0 1 0.68rem;
-    min-width: 0;
-    height: 1.15rem;
-    border-width: 0 0 2px;
-    border-radius: 0;
-    font-size: 0.72rem;
-  }
-
-  .aim { justify-self: center }
-  .remove { width: 100%; height: 1.75rem; background: var(--raised) }
-}

@@ -1,3 +1,5 @@
+/* Small windows change these rules, under "Layouts" in site/style.css. */
+
 .word-list {
   flex: 1 1 0;
   min-height: 2.5rem;
@@ -20,11 +22,3 @@ button { display: block; padding: 0.2rem; border-radius: 4px; font-size: 0.8rem;
 button:hover { background: var(--edge) }
 .blocked { color: var(--faint); text-decoration: line-through 1px var(--alarm) }
 span { color: var(--faint); font-weight: 400 }
-
-/* Where there's only room for one row, it scrolls sideways. */
-@media (width < 46rem), (height < 26rem) {
-  .word-list { flex: none; height: 2.25rem; min-height: 0; padding: 0; border: 0 }
-  p { font-size: 0.75rem; line-height: 1.4; text-align: center }
-  .words { display: flex; gap: 0.3rem; scrollbar-width: none }
-  button { flex: none; padding: 0.45rem 0.6rem; background: var(--raised) }
-}
