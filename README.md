@@ -1,213 +1,251 @@
 # Forked Word Lightning
 
-A word puzzle on a canvas. A storm hangs over five lightning rods, and the words that you type grow
-into one forked bolt. Reach every rod before your charge runs out, and the whole bolt strikes.
+This is a word puzzle that you play in a browser. A storm hangs over five lightning rods, and the
+words that you type grow into one forked bolt. Letters cost charge, but words that begin alike share
+a trunk and pay for it once. Reach every rod before your charge runs out, and the whole bolt strikes.
 
-It's written in Stet, whose pages are experimental. It has only been tried in Chromium.
+## Win your first storm
 
-    stet run --watch    # serves it at http://127.0.0.1:8080, with Node 22.15 or later
-    stet prove          # proves the claims
-    stet test           # runs the tests, of which the page's need Chromium
-    stet release        # writes the site to site/dist
+The game is written in Stet, whose pages are experimental, and it has only been tried in Chromium.
+With Stet and Node 22.15 or later installed, run this in the project's folder:
 
-## How to play
+    stet run --watch
 
-- **Type a word and press Enter.** Each letter drops the bolt by a row, and bends it by the amount on
-  its key. The list has about 5,000 words of 4 to 6 letters, and leaves out most plurals.
-- **End it on the tip of a rod.** Passing through isn't enough. A word that misses can be played,
-  and still costs.
-- **Scout for free.** A rod that needs a word glows for as long as your letters, or none, begin a
-  word that ends on it and that you have the charge for. Only that one word counts, so it may leave
-  too little for the other rods. If your letters aren't a word yet, and only words that cost too
-  much lead from them to a rod, the page says so.
-- **Share trunks.** STORM costs 5, and STORK then costs 1. Click a letter of the bolt to fork from
-  there, and again for the next branch if several cross. Any part of a badge will do, and where two
-  overlap, the one on top gets the click. Remove a word to get its own letters back.
-- **Swap in a better word.** If its rod has a word already, Enter swaps them.
-- **Spend less for more stars.** The cheapest bolt earns three, and one within 2 of it earns two.
-  Hints cost no stars, but your result says how many you took.
+Then open <http://127.0.0.1:8080/?storm=1>. You have 19 charge, and each rod shows its *aim*. The
+Steeple's is "←1 in 5", which asks for five letters whose bends add up to 1 to the left. The keys show
+that S bends ←1, T ←1, O 2→, R ←2 and M 1→, so STORM will do. Type these words, and press Enter after
+each.
 
-There are two seasons, and nothing is locked. In storms 1 to 100, the charge to spare falls in steps
-from 5 to 2. Storms 101 to 150 have balloons, and 4 to spare up to 105, 3 up to 125, and then 2.
-`?storm=12` links to a storm. Your browser keeps each one's words and stars, and the picker adds up
-each season's. If your device asks for less motion, nothing flashes, and the balloons keep still.
+| Word | It reaches the | It pays for | Cost | Charge left |
+|-|-|-|-|-|
+| STORM | Steeple | S, T, O, R and M | 5 | 14 |
+| STORK | Castle | K | 1 | 13 |
+| STOW | Windmill | W | 1 | 12 |
+| STARE | Lighthouse | A, R and E | 3 | 9 |
+| STICKY | Mast | I, C, K and Y | 4 | 5 |
 
-On a phone, at 390 by 800 or 800 by 390, the sky, the keys and each rod's aim or Remove button show
-without scrolling. Words that no rod needs get one more row, which scrolls sideways if there are many.
-In a window that's short but wide, the word list takes whatever height is left. At any size, a mouse's
-plain wheel reaches every listed word and every Remove button, and moves a row sideways.
+The bolt strikes, and the page shows three stars and "A perfect bolt". It says "You spent 14 charge,
+and no words in the list can do it for less." Press "Next storm" to go on.
 
-## Swaps
+## What's proved, and what's only tested
 
-- **The new word takes the rod, and the old one leaves the bolt.** You get the refund on the old
-  word's Remove button, and pay what the new word costs without it. So START for STARE, with no other
-  word, is 5 back and 5 to pay.
-- **A swap is accepted if the charge that's left, with the refund, covers the cost.** It needn't be
-  cheaper. The meter marks only what it would take beyond the refund.
-- **It happens whole or not at all,** and a refused one changes nothing. Every other rod keeps its
-  word, and every stray stays a stray, also after a reload.
-- **A word that's unlisted, blocked or already in the bolt is refused,** and swaps nothing. One that
-  ends on no rod is added as a stray.
-- **The glow, the hints and the warning that you can't finish count no swaps.**
-- **No tab swaps out a word that it hasn't shown.** If it missed the save in which another tab played
-  that word, Enter only brings it up to date and offers the swap. A second Enter makes it.
-- **Saved words are never swapped.** An older save may have two words that end on one rod. It keeps
-  both, and the later is a stray.
+**The game's bookkeeping is proved,** for every call that returns. The charge always equals the number
+of distinct word beginnings in the bolt, any storm that's made can be won within its charge, and
+removing a word never erases a branch that another uses. The rules for swaps, balloons and stars are
+proved too, and so is what's kept of a damaged save's entries or of another tab's moves.
 
-## Balloons
+**The search and the page are only tested.** That covers each storm's least cost, the hints, all that's
+drawn and said, finding a damaged save's entries, and writing the save. The proofs don't say that the
+page gives the rules the right storm, the right word and the newest save, or that it shows and saves
+their answers. They also take the word list and the bends as given.
 
-- **A word is blocked if any of its letters lands on a balloon.** Passing by between rows is fine. A
-  blocked word is refused for no charge, and that reason comes before cost.
-- **The bolt stops at the first balloon,** which is marked, and the page says "STO hits a balloon."
-  Enter says the same, even if the word is unfinished. Letters that begin no word get their usual
-  message, though the bolt still goes no farther than the balloon. While the bolt is stopped, the
-  meter shows no cost, and no rod shows an aim.
-- **Keys that would land on a balloon are marked,** whether or not they go on to a word, and even
-  after an earlier letter has hit one. The word list still counts and shows blocked words, but
-  strikes them through. Screen readers get both, and where the balloons are.
-- **Only unblocked words count** for the glow, the messages, the hints, the warning that you can't
-  finish and the three-star cost.
-- **A saved word that's blocked is left out,** and takes no other with it. That isn't damage.
+**Some things are neither.** The scenery has mostly been checked by eye. The sound was measured by
+hand, but nobody has heard it, and no real phone or screen reader has been tried.
 
-Each storm of the second season has two to five balloons, in rows 1 to 3 and within 9 columns of the
-middle, which make its cheapest bolt cost more. No two of the 50 have the same rods, and no first
-letter alone can win more than 20 of them.
+## The rules
 
-## If a move can't be saved
+A rule that's proved ends with the names in site/src/rules that hold its claims. The others are
+[only tested](#how-the-rest-is-tested).
 
-- Play goes on, and the page says "Your changes couldn't be saved on this device.", to screen readers
-  too, and also on a win. It says the same if Mute can't be saved.
-- The notice can't be dismissed, and covers no key, no button and no warning of damage. Each move tries
-  again, and the notice goes when one is saved.
-- Once there's room, a tab's next move is saved along with its earlier unsaved ones. The storms that
-  other tabs changed meanwhile are kept.
+### Words and charge
 
-## If a save is damaged
+- The list has about 5,000 words of 4 to 6 letters, and leaves out most plurals.
+- A letter moves the bolt down one row, and sideways by its own bend, whatever came before it.
+  (Proved: `a_letter_moves_by_its_bend`.)
+- The charge spent is the number of distinct beginnings of the bolt's words. Adding a word takes 1 for
+  each of its beginnings that the bolt lacks. (Proved: `Bolt`, `the_charge_counts_beginnings`,
+  `Bolt.cost_of`, `Game.add`.)
+- Removing a word refunds 1 for each of its beginnings that no other word has. Straight after it's
+  added, that's what it cost. Every other word keeps its whole path and its rod, and the storm stays
+  the same. (Proved: `Bolt.refund_for`, `a_refund_matches_the_cost`, `Bolt.remove`, `Game.take_back`.)
+- Adding a word is refused just when it's unlisted, already in the bolt, blocked by a balloon or too
+  costly for the charge that's left. A blocked word is never refused for its cost. (Proved: `Game`,
+  `Game.refusal`.)
+- A word reaches a rod by ending on its tip, and not by passing through. A rod's word is the earliest
+  in the bolt that does so. Every other word is a *stray*, which still costs charge. (Proved:
+  `Game.word_at`, `rods_of`, `stray_words`.)
+- A move adds, removes or swaps in just its own word, and changes no other storm and no count of
+  hints. A refused word changes nothing. (Proved: `Progress.add_or_swap`, `Progress.take_back`.)
 
-- A field name that the game doesn't write, a storm number outside 1 to 150 and an unlisted word all
-  count as damage, as does a value of the wrong kind, such as null. A field that's left out doesn't.
-- Each storm's entry stands by itself. One that can't be read, or has such a name or number, starts
-  afresh, and every other keeps its words, stars and hints. An unlisted word loses only itself. A
-  latest storm that can't be read is storm 1, and a link still wins.
-- If the text can't be read at all, such as one that's cut short, everything starts afresh. A tab
-  that was already open goes on with what it had.
-- The page says that some or all of the progress couldn't be read, to screen readers too, until a
-  word, a swap, a removal, a hint or a change of storm has been saved. Play goes on meanwhile.
-- Before anything is saved over the damaged text, it's copied whole to `progress.unread`. If that
-  holds an earlier one, it goes to `progress.unread.2`, and so on. With no room for the copy, nothing
-  is saved.
+### Winning
+
+- A storm is won exactly when a word ends on every rod. (Proved: `Game.is_won`.)
+- Each of the five rods stands where a listed word ends, and those are the storm's *known words*. They
+  touch no balloon, the charge covers them together, and playing them wins. (Proved: `Storm`,
+  `every_storm_can_be_won`.)
+- No unblocked words can win a storm for less than its known words do.
+- The rods stand from left to right, at least 3 columns apart, so no word reaches two. (Proved:
+  `Storm`, `no_word_reaches_two_rods`.)
+- Only a win earns stars. It earns three if it costs no more than the known words, two if it's within
+  2 of them, and otherwise one. A storm keeps the most that it has earned. (Proved:
+  `Progress.add_or_swap`, `Progress.take_back`.)
+
+### Swaps
+
+- A word asks for a swap exactly when it's listed, unblocked, not in the bolt, and ends on a rod that
+  has a word. You get the old word's refund, and pay what the new one costs without it. So START for
+  STARE, with no other word, is 5 back and 5 to pay. (Proved: `Game.swap_for`.)
+- Enter makes the swap just when the charge that's left, with the refund, covers the cost, and this
+  tab has shown the old word. It needn't be cheaper. Otherwise nothing changes, and the word is never
+  added as a stray. (Proved: `Game.swap`, `Progress.add_or_swap`.)
+- The new word takes the rod, the old one alone leaves the bolt, and the charge changes by just the
+  refund and the cost. Every other rod keeps its word, so a stray stays a stray. (Proved:
+  `Game.swap`.)
+- If a tab missed the save in which another played the old word, Enter only brings it up to date and
+  offers the swap. A second Enter makes it.
+- The meter marks only what a swap would take beyond its refund.
+
+### Balloons
+
+- Letters are blocked exactly when one of them lands on a balloon, and the hit that's found is the
+  first. Passing by between rows is fine. (Proved: `first_hit`, `is_blocked`.)
+- No letter of a played word lies on a balloon, whether it was typed, swapped in, hinted or read from
+  a save. (Proved: `Game`, `no_letter_lies_on_a_balloon`.)
+- The typed bolt stops at that balloon, which is marked. The meter then shows no cost, and no rod
+  shows an aim. The page says "STO hits a balloon.", also on Enter and even if the word is unfinished.
+  Letters that begin no word get their usual message instead.
+- Keys that would land on a balloon are marked, whether or not they go on to a word, and even after an
+  earlier letter has hit one. The word list still counts and shows blocked words, but strikes them
+  through. Screen readers get both, and where the balloons are.
+
+### Scouting and hints
+
+Typing is free until you press Enter. The glow, the messages about where letters lead, the hints and
+the warning that you can't finish all count only unblocked words, and no swaps.
+
+- A rod is picked to glow exactly when it has no word, and your letters, or none, can be finished into
+  a word that ends on it and would be accepted now. Only that one word counts, so it may leave too
+  little for the other rods. (Proved: `rods_open_to`.)
+- Cost aside, letters *lead to* a rod exactly when it has no word, and a listed, unblocked word that
+  begins with them ends on it. (Proved: `Rod.lies_ahead_of`.)
+- If your letters aren't a word yet, and lead to rods only by words that cost too much, the page says
+  so. It also warns you just when the bolt can't be finished without removing a word.
+- The list under the rods has just the words that begin with what's typed.
+- Following the hints wins. They keep typed letters that lead to a cheapest finish, and ask for no word
+  back that could have stayed. Your result says how many you took.
+- Counting a hint adds 1 to its storm's count, up to 2^56, and never panics. It changes nothing else,
+  so it costs no stars. (Proved: `Progress.count_hint`.)
+- Hints are still given once their count can go no higher.
+
+### Seasons
+
+- There are two seasons, and nothing is locked. `?storm=12` links to a storm, and the picker adds up
+  each season's stars.
+- The first season, storms 1 to 100, has no balloons. (Proved: `storm_numbered`.)
+- Each storm of the second, 101 to 150, has two to five balloons, in rows 1 to 3 and within 9 columns
+  of the middle, which make its cheapest bolt cost more. No two of the 50 have the same rods, and no
+  first letter alone can win more than 20 of them.
+- Every storm has at least 2 more charge than its known words need. Within a season, a later storm
+  never has more to spare than an earlier one. (Proved: `spare_charge_never_rises`.)
+- That falls in steps from 5 to 2 in the first season. In the second it's 4 up to storm 105, 3 up to
+  125, and then 2.
+
+### The screen
+
+- Click a letter of the bolt to fork from there, and again for the next branch if several cross. Any
+  part of its badge will do, and where two overlap, the one on top gets the click.
+- On a phone, at 390 by 800 or 800 by 390, the sky, the keys and each rod's aim or Remove button show
+  without scrolling. Strays get one more row, which scrolls sideways if there are many.
+- In a window that's short but wide, the word list takes whatever height is left. At any size, a
+  mouse's plain wheel reaches every listed word and every Remove button, and moves a row sideways.
+- If your device asks for less motion, nothing flashes, and the balloons keep still.
+- Mute stops every sound, and each thunder stops the last.
+
+### Saving
+
+- Your browser keeps each storm's words, stars and hints.
+- The page rebuilds a game from its words after each move and on a reload. That gives the same words in
+  the same order, on the same rods, for the same charge. So saved words are never swapped, and if an
+  older save has two on one rod, the later is a stray. (Proved: `replaying_changes_nothing`.)
+- A saved word is left out only if it's unlisted or blocked, or the charge can't cover it along with
+  those that were kept. It takes no other with it. (Proved: `Game.after`.)
+- If a move or Mute can't be saved, play goes on, and the page says "Your changes couldn't be saved on
+  this device.", to screen readers too, and also on a win. The notice can't be dismissed, and covers
+  no key, no button and no warning of damage.
+- Each move tries again. Once there's room, it's saved along with the tab's earlier unsaved ones, and
+  the notice goes.
+- When a tab takes in a newer save, a storm in which it has no unsaved moves is just as saved. Any
+  other keeps the tab's words, unless the save has a changed entry for it too, if only by a hint. Then
+  the saved words stand. Either way, it gets the higher stars and the higher count of hints. (Proved:
+  `merged`.)
+- If that drops a tab's unsaved words, its notice stays until it next saves.
+
+### Damaged saves
+
+- A save is damaged exactly when the strict JSON reader refuses it, or it has a storm number outside 1
+  to 150 or an unlisted word. What's salvaged has neither. A blocked word isn't damage. (Proved:
+  `read_save`, `read_intact`.)
+- That reader refuses a field name that the game doesn't write, and a value that's out of range or of
+  the wrong kind, such as null. It accepts a field that's left out.
+- Each storm gets the whole of its first readable entry, less any unlisted words, whatever the other
+  entries hold. With none, it starts afresh. An entry is readable if the strict reader takes it and its
+  number is a storm's. (Proved: `readable_attempts`, `read_entry`.)
+- A latest storm that can't be read is storm 1, and a link still wins.
+- If the text can't be read at all, as when it's cut short or lacks a bracket, everything starts
+  afresh. A tab that was already open goes on with what it had.
+- The page says that some or all of the progress couldn't be read, to screen readers too, until a word,
+  a swap, a removal, a hint or a change of storm has been saved. Play goes on meanwhile.
+- Before anything is saved over the damaged text, it's copied whole to `progress.unread`. If that holds
+  an earlier one, it goes to `progress.unread.2`, and so on. With no room for the copy, nothing is
+  saved.
 
 ## Limits
 
-- If another tab saves a change, even a hint, to a storm in which this one has unsaved moves, the saved
-  words stand and play goes on from them. That storm keeps the higher stars and the higher count of
-  hints. The notice stays until this tab next saves.
-- If two readable entries name one storm, nothing says which is its own, so the first is kept.
-- A storm's count of hints stops at 2^56, and hints are still given.
 - Stars and hints that are edited by hand are believed if they're in range, since nobody else is
   cheated. So is one listed word, or one storm's number, in place of another, and any word that the
   charge then can't cover is left out with no warning.
-- A missing bracket makes the whole save unreadable.
-- A browser's crash can lose the last minute of saves. By Stet's guide, this storage can also lose
-  one of two moves that tabs make within milliseconds.
+- A browser's crash can lose the last minute of saves. By Stet's guide, this storage can also lose one
+  of two moves that tabs make within milliseconds.
 - A phone on its side may need scrolling if it's smaller than 800 by 390.
 - Forced colors aren't supported.
 - The site must be served from the top of its address.
 - A double click on "Next storm" may pass a storm that's won.
 
-## The rules that it keeps
+## How the rest is tested
 
-These are **proved**, for every call that returns. The files are in site/src/rules.
+- **All 150 storms** are made, compared with rules/published_storms.txt, and won by a saved game.
+  With `--scripts`, that runs as JavaScript too.
+- **A second search** checks every storm's least cost and the second season's limits. It shares only
+  the list and the bends with the game's. Both are compared with one that tries every choice, in
+  sixteen cases, of which six have a balloon.
+- **The hints and the warning** are tried on generated positions and samples. From an empty bolt, the
+  hints have to win every storm of the second season for the least.
+- **Noticing a newer save and writing the result** are compared with a plain model, as two tabs make
+  random moves while the storage fills and empties.
+- **Finding a damaged save's entries** is tried on many kinds of damage. A slip at any character of a
+  sample save has to count as damage, unless the game could have written the result.
+- **The page's tests** read back its text, its layout and its labels for screen readers. They check the
+  drawing and the clicks against the canvas's own pixels, and listen through a fake speaker.
 
-| Rule | Where |
+## Working on the code
+
+Run `stet prove` to prove the claims, and `stet test --scripts` to run the tests, which need Chromium.
+`stet release` writes the site to site/dist.
+
+| In site/ | What it has |
 |-|-|
-| The charge spent is the number of distinct beginnings of the bolt's words. | `Bolt`, `the_charge_counts_beginnings` |
-| Each of a storm's five rods stands where a listed word ends. Those five are the storm's *known words*. They touch no balloon, the charge covers them together, and playing them wins. | `Storm`, `every_storm_can_be_won` |
-| No letter of a played word lies on a balloon, whether it was typed, swapped in, hinted or read from a save. | `Game`, `no_letter_lies_on_a_balloon` |
-| Letters are blocked exactly when one of them lands on a balloon, and the hit that's found is the first. | `first_hit`, `is_blocked` |
-| Storms 1 to 100 have no balloons. | `storm_numbered` |
-| Removing a word removes only that word. Every other keeps its whole path and its rod, and the storm stays the same. | `Bolt.remove`, `Game.take_back` |
-| A word costs 1 for each of its beginnings that the bolt lacks, and adding it takes just that. | `Bolt.cost_of`, `Game.add` |
-| A word's refund is 1 for each of its beginnings that no other word has, and removing it gives back just that. Straight after it's added, that's what it cost. | `Bolt.refund_for`, `Game.take_back`, `a_refund_matches_the_cost` |
-| A word asks for a swap exactly when it's listed, unblocked, not in the bolt, and ends on a rod that has a word. The refund is that word's, and the cost is the new word's in the bolt without it. | `Game.swap_for` |
-| A swap is made exactly when the charge that's left, with the refund, covers the cost, and the charge changes by just those two. Otherwise nothing changes. | `Game.swap` |
-| After a swap the new word is on that rod, the old one alone has left the bolt, and every other rod keeps its word. | `Game.swap` |
-| A game has only listed, unblocked words, none of them twice, and never spends more than its charge. Adding a word is refused only for one of those reasons, and a blocked one never for its cost. | `Game`, `Game.refusal` |
-| A game is won exactly when a word ends on every rod. | `Game.is_won` |
-| The rods stand from left to right, at least `rod_gap` (3) columns apart, so no word reaches two. | `Storm`, `no_word_reaches_two_rods` |
-| Within a season, a later storm never has more charge to spare than an earlier one, and each has at least 2. That's counted from its known words, which are only tested to be the cheapest. | `spare_charge_never_rises` |
-| A letter moves the bolt down one row, and sideways by its own bend, whatever came before it. | `a_letter_moves_by_its_bend` |
-| A rod's word is the earliest in the bolt that ends on it, and every other word is a stray. | `Game.word_at`, `rods_of`, `stray_words` |
-| A rod is picked to glow exactly when it has no word, and the typed letters can be finished into a word that ends on it and would be accepted now. | `rods_open_to` |
-| Cost aside, letters lead to a rod exactly when it has no word, and a listed, unblocked word that begins with them ends on it. | `Rod.lies_ahead_of` |
-| Rebuilding a game from its words, as the page does after each move and on a reload, gives the same words in the same order, on the same rods, for the same charge. | `replaying_changes_nothing` |
-| A saved word is left out only if it's unlisted or blocked, or the charge can't cover it along with those that were kept. | `Game.after` |
-| A move adds, removes or swaps in just its own word, and a refused word changes no progress. | `Progress.add_or_swap`, `Progress.take_back` |
-| A word that asks for a swap is never added as a stray. Enter makes the swap just when the charge covers it and this tab has shown the old word. | `Progress.add_or_swap` |
-| Only a win earns stars: three if it costs no more than the storm's known words, two if it's within 2 of them, and otherwise one. A storm keeps the most that it has earned. | `Progress.add_or_swap`, `Progress.take_back` |
-| A move changes no count of hints, and no other storm. Counting a hint never panics. It adds 1 to that storm's hints, unless they're at their maximum of 2^56, and changes nothing else. | `Progress.add_or_swap`, `Progress.take_back`, `Progress.count_hint` |
-| When a tab takes in a newer save, a storm that it hadn't changed is just as saved. One that it had keeps the tab's words, unless the save has a changed entry for it too, and gets the higher stars and hints. Noticing the newer save and writing the result are only tested. | `merged` |
-| Of a damaged save's entries, each storm gets the whole of its first readable one, less any unlisted words, whatever the others hold, and nothing if it has none. An entry is readable if the strict JSON reader takes it and its number is a storm's. Finding the entries and passing them on are only tested. | `readable_attempts`, `read_entry` |
-| A save counts as damaged exactly when the strict JSON reader refuses it, or it has a storm number outside 1 to 150 or an unlisted word. What's left of it has neither. That the reader refuses a misspelled name is only tested. | `damage_in`, `read_sound` |
+| src/rules/ | This is the game, with no vars or views. A search proposes words, and `Storm` puts rods under them. |
+| src/play.stet | This has the state, and each move that a player can make. |
+| src/saving.stet | This keeps the progress and Mute in the browser's storage. |
+| src/sky/ | This is the canvas. picture.stet draws a frame, and targets.stet finds what a click is on. |
+| src/panel/ | These are the keyboard, the lists and the dialogs. |
+| style.css | This has the page's frame, and lists its five layouts. |
 
-The proofs stop at the edge of rules/. They don't say that the page passes these functions the right
-storm, the right word and the newest save, or that it draws and saves their answers. Saved words are
-played again under the rules, but saved stars and hints are only checked, as they're read, to be in
-range. The claims take the list and the table of bends as given.
+Tests lie beside their code, and the page's share their helpers through player.tests and saves.tests.
+Keep each claim, spec function and slow model apart from the code that it checks, even where it looks
+like a copy.
 
-These are **only tested**:
-
-- That each of the 150 storms gets made, with the rods, balloons, charge and least cost that are on
-  record in rules/published_storms.txt, and that a saved game still wins it. With
-  `stet test --scripts`, that runs as JavaScript too.
-- That no unblocked words can win a storm for less than its three-star cost. All 150 are checked by a
-  second method, which shares only the list and the bends with the game's search. The two are
-  compared with one that tries every choice, in sixteen cases, of which six have a balloon.
-- That all 50 storms of the second season keep the limits under "Balloons", by that second method.
-- That following the hints wins, and that the warning that a bolt can't be finished comes just when
-  the second method says so. Both are tried on generated positions. From an empty bolt, the hints
-  win every storm of the second season for the least.
-- That hints ask for no word back that could have stayed, and keep typed letters that lead to a
-  cheapest finish. Both are tried on samples.
-- That the page passes on the words that it really showed, so that a tab offers a swap before it
-  takes out a word that it had missed.
-- That every move is saved, or the page says that it isn't. Two tabs make random moves while storage
-  fills and empties, and are compared with a plain model.
-- That a damaged save's entries and latest storm are found, that one that's cut short isn't guessed
-  at, and that the page warns of the damage and keeps the text. A slip is tried at each character of a
-  save, and has to count as damage unless the game could have written the result.
-- That a click picks the badge that shows there, which is checked against the canvas's own pixels.
-- That the list under the rods has just the words that begin with what's typed.
-- All that the page shows and does: the bends on the keys, the meter, the costs and refunds that it
-  prints, the messages, the aims, that the right rods glow, where the bolt and the balloons are drawn,
-  which keys and words are marked, each season's stars, the flash, saving, two tabs at once, a
-  phone's layout and the wheel. Labels for screen readers are read back, but no real screen reader has
-  been tried.
-
-The scenery has mostly been checked by eye. A fake speaker tests that Mute stops every sound, and
-that each thunder stops the last. The real output was measured by hand, but nobody has heard it.
-
-## The code
-
-| In site/src | What it has |
-|-|-|
-| rules/ | The game, with no vars or views. A search proposes words, and `Storm` puts rods under them. |
-| play.stet | The state, and each move that a player can make. |
-| saving.stet | The save in the browser's storage, and going on when it fails or is damaged. |
-| sky/ | The canvas. picture.stet draws one frame, from back to front. |
-| panel/ | The keyboard, the lists and the dialogs. |
-
-The first season is worked out from the word list and the bends. The second's words and balloons are
-written out in rules/second_season.stet. A change to the list or the bends can spoil either season.
+rules/first_season.stet works out its storms from the word list and the bends, and
+rules/second_season.stet has its own written out. A change to the list or the bends can spoil either.
 Players' saved games and links rely on them, so if a change fails the test of the published storms,
 undo it, and leave the record alone. No word may leave the list either, since a saved game could have
 it. rules/words.tests checks that, and says how to add one.
 
-It uses Stet's look, icons, dialog and toasts. The warnings of a damaged save and a failed one aren't
-toasts, since they have to stay until a move is saved, and then go. The page leaves four parts that
+The page uses Stet's look, icons, dialog and toasts. The warnings of a damaged save and a failed one
+aren't toasts, since they have to stay until a move is saved, and then go. It leaves four parts that
 might have fitted:
 
-- **combobox,** since its list would cover the keys, and Enter has to play the word, not pick one.
-- **shortcuts,** since the only keys are those that type a word.
-- **tabs,** since the picker shows both seasons at once.
-- **extra/undo,** since any word can be removed or played again at any time.
+- A **combobox** would cover the keys with its list, and Enter has to play the word, not pick one.
+- **shortcuts** isn't needed, since the only keys are those that type a word.
+- **tabs** isn't needed, since the picker shows both seasons at once.
+- **extra/undo** isn't needed, since any word can be removed or played again at any time.

@@ -20,6 +20,27 @@ test "an empty bolt suggests STORM in storm 1, and a beginning in the storms tha
   }
 }
 
+test "the game in README.md goes as it's shown" {
+  set_time_limit(120s)
+  tab = open_game("/?storm=1")
+  expect charge(tab).starts_with("19 charge left") and tab.texts(css(".aim"))[2] == "←1 in 5"
+  for (word, rod, cost, left) in [
+    ("STORM", "Steeple", 5, 14),
+    ("STORK", "Castle", 1, 13),
+    ("STOW", "Windmill", 1, 12),
+    ("STARE", "Lighthouse", 3, 9),
+    ("STICKY", "Mast", 4, 5),
+  ] {
+    tab.type("Your word", word)
+    expect message(tab) == "{word} reaches the {rod} for {cost} charge. Press Enter."
+    tab.press("enter")
+    expect charge(tab).starts_with("{left} charge left")
+  }
+
+  expect tab.is_visible("A perfect bolt") and tab.name_of(css(".victory .stars")) == "3 of 3 stars"
+  expect tab.is_visible("You spent 14 charge, and no words in the list can do it for less.")
+}
+
 test "a win can be shared, leads on to the next storm, and keeps its stars" {
   set_time_limit(120s)
   tab = open_game()
