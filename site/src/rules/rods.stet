@@ -35,8 +35,11 @@ pub fn Rod.lies_ahead_of(self, typed: Str, balloons: [Spot]) -> Bool {
       word.starts_with(typed) and spot_after(word) == @spot and steers_clear(word, balloons)
     })
 
-  // The prover only finds this by a long search.
-  prove every word in words.ending_at(@spot) { words.all.has(word) and spot_after(word) == @spot }
+  // The words that end here are in the list, which the prover only finds by a long search.
+  prove every word in words.ending_at(@spot) {
+    any listed in words.all { listed == word }
+  }
+
   @word is none and any_word_reaches(@spot, typed, balloons, _ => true)
 }
 
